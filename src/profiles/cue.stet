@@ -1,0 +1,127 @@
+// A profile that's placed on the show's clock, and may be stretched.
+//
+// Stretching multiplies every duration by one factor and divides every speed by it, so the drive
+// passes through the same positions, only later.
+pub module
+
+import ./profile { Ms, Profile, Thousandths, travel_per_unit }
+
+// A stretched cue's length as a percentage of the entered one. The top keeps times within an Int.
+pub const max_stretch = 1_000_000_000
+pub const unstretched = 100
+pub type Stretch = Int where unstretched <= it <= max_stretch
+
+// The show's clock counts hundredths of a millisecond, so that stretching never has to round.
+pub const ticks_per_ms = 100
+pub type Ticks = Int
+
+pub fn seconds(ticks: Ticks) -> F64 { F64(ticks) / F64(1000 * ticks_per_ms) }
+
+// An exact position, in a profile's measure of travel.
+pub type Position = Int
+
+pub fn units(position: Position) -> F64 { F64(position) / F64(travel_per_unit) }
+
+// An exact speed: the entered one, divided by the stretch.
+pub data Speed { entered: Thousandths, stretch: Stretch }
+
+pub fn Speed.units_per_second(self) -> F64 { F64(@entered * unstretched) / F64(@stretch * 1000) }
+
+// A segment as it's run, on the show's clock.
+pub data Step {
+  start: Ticks,
+  end: Ticks,
+  from_speed: Speed,
+  to_speed: Speed,
+  from_position: Position,
+  to_position: Position,
+}
+
+pub fn Step.contains(self, time: Ticks) -> Bool { @start <= time < @end }
+
+// A cue runs from rest to rest. The profile is shared, since a search makes millions of these.
+pub type Cue {
+  pub readonly start_ms: Ms,
+  pub readonly origin: Thousandths,
+  pub readonly profile: Frozen<Profile>,
+  pub readonly stretch: Stretch,
+}
+  claim @profile.segments.size > 0 and @profile.final_speed() == 0
+
+pub type Unfinished = no_steps | still_moving
+
+pub fn Cue.new(start_ms: Ms, origin: Thousandths, take profile: Profile) -> Cue {
+  if profile.segments.is_empty() { fail Unfinished.no_steps }
+  if profile.final_speed() != 0 { fail Unfinished.still_moving }
+  Cue { start_ms, origin, profile: Frozen.of(profile), stretch: unstretched }
+}
+
+pub fn Cue.start(self) -> Ticks { @start_ms * ticks_per_ms }
+
+pub fn Cue.length(self) -> Ticks { @profile.length * @stretch }
+
+pub fn Cue.end(self) -> Ticks { @start() + @length() }
+
+pub fn Cue.start_position(self) -> Position { @origin * (travel_per_unit / 1000) }
+
+pub fn Cue.end_position(self) -> Position { @start_position() + @profile.travel }
+
+// Returns this cue at a percentage of its entered length.
+pub fn Cue.stretched(self, stretch: Stretch) -> Cue {
+  claim result.start() == @start() and result.end_position() == @end_position()
+  claim result.length() == @profile.length * stretch
+
+  Cue { ..self, stretch }
+}
+
+pub fn Cue.step_count(self) -> Size { @profile.segments.size }
+
+pub fn Cue.step(self, index: Size) -> Step {
+  require index < @step_count()
+
+  // The steps run from the cue's start to its end, in time and in position.
+  claim @start() <= result.start < result.end <= @end()
+  claim if index == 0 {
+    result.start == @start() and result.from_position == @start_position()
+  }
+
+  claim if index == @step_count() - 1 {
+    result.end == @end() and result.to_position == @end_position() and result.to_speed.entered == 0
+  }
+
+  // Running at the slower speeds for the longer time covers exactly the step's distance.
+  claim result.from_speed.stretch == @stretch and result.to_speed.stretch == @stretch
+  claim (result.from_speed.entered + result.to_speed.entered) * (result.end - result.start)
+    == (result.to_position - result.from_position) * @stretch
+
+  segment = @profile.segments[index]
+  from_position = @start_position() + segment.travel_before
+  Step {
+    start: @start() + segment.start * @stretch,
+    end: @start() + segment.end() * @stretch,
+    from_speed: Speed { entered: segment.from_speed, stretch: @stretch },
+    to_speed: Speed { entered: segment.to_speed, stretch: @stretch },
+    from_position,
+    to_position: from_position + segment.travel(),
+  }
+}
+
+// Each step takes over from the one before it, so the steps' durations add up to the cue's length
+// and their distances to its travel, however it's stretched.
+pub proof fn steps_join_up(cue: Cue, index: Size) {
+  require 0 < index < cue.step_count()
+
+  claim cue.step(index).start == cue.step(index - 1).end
+  claim cue.step(index).from_speed == cue.step(index - 1).to_speed
+  claim cue.step(index).from_position == cue.step(index - 1).to_position
+}
+
+// Returns the index of the step that's running at this time, or none if the cue isn't running.
+pub fn Cue.find(self, time: Ticks) -> Size? {
+  claim (result is not none) == (@start() <= time < @end())
+  claim if result is some(found) { found < @step_count() }
+  claim every i in 0..@step_count() { @step(i).contains(time) == (result == i) }
+
+  if time < @start() { return none }
+  @profile.find((time - @start()) / @stretch)
+}

@@ -1,0 +1,41 @@
+// From -3 m at 500 ms, this travels 2.75 m in 7 s.
+fn crossing() -> Cue {
+  var profile = Profile.new()
+  profile.ramp(2000, 500)
+  profile.hold(4000)
+  profile.ramp(1000, 0)
+  Cue.new(500, -3000, profile)
+}
+
+test "a cue has to have a step, and to end at rest" {
+  var profile = Profile.new()
+  expect Cue.new(0, 0, profile) fails :no_steps
+  profile.ramp(10, 1)
+  expect Cue.new(0, 0, profile) fails :still_moving
+}
+
+test "a stretched cue is longer and slower" {
+  hold = crossing().stretched(125).step(1)
+  expect seconds(hold.start) == 3.0 and seconds(hold.end) == 8.0
+  expect hold.from_speed.units_per_second() == 0.4
+  expect units(hold.from_position) == -2.5 and units(hold.to_position) == -0.5
+}
+
+test "at any stretch, the speeds and times lead to the same place" (stretch: Stretch) {
+  cue = crossing().stretched(stretch)
+  var position = -3.0
+  for index in 0..cue.step_count() {
+    step = cue.step(index)
+    mean_speed = (step.from_speed.units_per_second() + step.to_speed.units_per_second()) / 2.0
+    position += mean_speed * seconds(step.end - step.start)
+  }
+
+  expect seconds(cue.start()) == 0.5
+  expect position.is_near(-0.25, 1e-12) and units(cue.end_position()) == -0.25
+}
+
+test "times are found to the tick in a stretched cue" {
+  cue = crossing().stretched(101)
+  found = [49_999, 50_000, 251_999, 252_000, 756_999, 757_000].map(time => cue.find(time))
+  expect found == [none, 0, 0, 1, 2, none]
+}
