@@ -6,3 +6,4 @@ limits src/main.stet
 
 // The layers, from the bottom up. None can import the command, or one that imports it.
 folder src/profiles trusted
+folder src/motion trusted

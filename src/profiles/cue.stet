@@ -125,3 +125,31 @@ pub fn Cue.find(self, time: Ticks) -> Size? {
   if time < @start() { return none }
   @profile.find((time - @start()) / @stretch)
 }
+
+// Returns when the next step begins or the last one ends, or none once the cue is over.
+pub fn Cue.next_change(self, time: Ticks) -> Ticks? {
+  claim (result is none) == (time >= @end())
+  claim if result is some(change) { time < change <= @end() }
+
+  if @find(time) is some(index) { return @step(index).end }
+  if time < @start() { @start() } else { none }
+}
+
+// What a drive is doing at a moment, in units and seconds.
+pub data DriveState { position: F64, speed: F64 = 0.0, acceleration: F64 = 0.0 }
+
+// The acceleration is the one that applies from this time until the next change.
+pub fn Cue.state_at(self, time: Ticks) -> DriveState {
+  index = @find(time) else {
+    resting_at = if time < @start() { @start_position() } else { @end_position() }
+    return DriveState { position: units(resting_at) }
+  }
+
+  step = @step(index)
+  from_speed = step.from_speed.units_per_second()
+  acceleration = (step.to_speed.units_per_second() - from_speed) / seconds(step.end - step.start)
+  elapsed = seconds(time - step.start)
+  speed = from_speed + acceleration * elapsed
+  position = units(step.from_position) + (from_speed + speed) / 2.0 * elapsed
+  DriveState { position, speed, acceleration }
+}

@@ -39,3 +39,12 @@ test "times are found to the tick in a stretched cue" {
   found = [49_999, 50_000, 251_999, 252_000, 756_999, 757_000].map(time => cue.find(time))
   expect found == [none, 0, 0, 1, 2, none]
 }
+
+test "a drive rests before and after its cue" {
+  cue = crossing()
+  expect cue.state_at(0) == DriveState { position: -3.0 }
+  expect cue.state_at(150_000) == DriveState { position: -2.875, speed: 0.25, acceleration: 0.25 }
+  expect cue.state_at(750_000) == DriveState { position: -0.25 }
+  expect [0, 50_000, 749_999, 750_000].map(time => cue.next_change(time))
+    == [50_000, 250_000, 750_000, none]
+}

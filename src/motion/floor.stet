@@ -1,0 +1,13 @@
+// The stage floor, seen from above. The origin is the revolve's centre, x lies along the track when
+// the revolve is at 0 degrees, and y is a quarter turn anticlockwise from x.
+pub module
+
+pub data Vector { x: F64, y: F64 }
+pub Vector is vector
+
+pub fn Vector.length(self) -> F64 { (@x * @x + @y * @y).sqrt() }
+
+// A point's motion over the floor, in metres and seconds. Derivatives are linear, so adding or
+// scaling these gives the motion of the sum or the multiple.
+pub data Motion { position: Vector, velocity: Vector, acceleration: Vector }
+pub Motion is vector
