@@ -7,3 +7,4 @@ limits src/main.stet
 // The layers, from the bottom up. None can import the command, or one that imports it.
 folder src/profiles trusted
 folder src/motion trusted
+folder src/limits trusted

@@ -1,0 +1,98 @@
+// Samples a move to find its greatest speed and acceleration, and holds those against the limits.
+//
+// Both are greatest at a corner, since each is the length of a vector that varies linearly over the
+// deck. Within a phase, and seen from the revolve, each vector is a polynomial in time of degree 4
+// at most. So a fixed number of samples for each phase is as accurate in a long one as in a short.
+pub module
+
+import motion/floor { Vector }
+import motion/move { Corner, Deck, Move, Phase, Pose }
+import profiles/cue { Ticks, seconds }
+import profiles/profile { max_thousandths }
+
+// By Markov's inequality, these samples miss a true peak by at most 40 / 1000², or 0.004%.
+pub const intervals_per_phase = 1000
+pub type Intervals = Int where 1 <= it <= intervals_per_phase
+
+// In thousandths of m/s and m/s².
+pub type Limit = Int where 1 <= it <= max_thousandths
+pub data Limits { speed: Limit, acceleration: Limit }
+
+// Whole billionths of m/s or m/s². Without that rounding, the noise of floating point would fail a
+// move that's exactly at its limit, and would choose among moments that tie.
+pub type Reading = F64 where it >= 0.0
+
+pub fn reading(vector: Vector) -> Reading { (vector.length() * 1e9).round() }
+
+pub fn as_reading(limit: Limit) -> F64 { F64(limit * 1_000_000) }
+
+// The earliest of the samples with the greatest reading.
+pub data Peak { reading: Reading, phase: Phase, time: Ticks, corner: Corner, position: Vector }
+
+pub data Peaks { speed: Peak, acceleration: Peak }
+
+pub fn Peaks.are_within(self, limits: Limits) -> Bool {
+  @speed.reading <= as_reading(limits.speed)
+    and @acceleration.reading <= as_reading(limits.acceleration)
+}
+
+// Sample 0 is at the phase's start and the last is at its end, so where the acceleration jumps
+// between two phases, both of its values are seen.
+pub fn sample(phase: Phase, index: Int, intervals: Intervals) -> Pose {
+  phase.pose_after(seconds(phase.end - phase.start) * (F64(index) / F64(intervals)))
+}
+
+// No corner in this pose reads above this speed or this acceleration.
+pub spec fn is_bounded(pose: Pose, deck: Deck, speed: F64, acceleration: F64) -> Bool {
+  every corner: Corner {
+    reading(pose.corner(deck, corner).velocity) <= speed
+      and reading(pose.corner(deck, corner).acceleration) <= acceleration
+  }
+}
+
+fn Peaks.include(edit self, phase: Phase, time: Ticks, pose: Pose, deck: Deck) {
+  claim @speed.reading >= old @speed.reading and @acceleration.reading >= old @acceleration.reading
+  claim is_bounded(pose, deck, @speed.reading, @acceleration.reading)
+
+  for corner in Corner.all {
+    motion = pose.corner(deck, corner)
+    speed = Peak {
+      reading: reading(motion.velocity),
+      phase,
+      time,
+      corner,
+      position: motion.position,
+    }
+
+    acceleration = Peak { ..speed, reading: reading(motion.acceleration) }
+    if speed.reading > @speed.reading { @speed = speed }
+    if acceleration.reading > @acceleration.reading { @acceleration = acceleration }
+  }
+}
+
+pub fn find_peaks(phases: [Phase], deck: Deck, intervals: Intervals) -> Peaks {
+  require phases.size > 0
+  claim every phase in phases {
+    every index in 0..=intervals {
+      is_bounded(
+        sample(phase, index, intervals),
+        deck,
+        result.speed.reading,
+        result.acceleration.reading,
+      )
+    }
+  }
+
+  first = phases[0]
+  position = first.pose_after(0.0).corner(deck, :front_left).position
+  at_rest = Peak { reading: 0.0, phase: first, time: first.start, corner: :front_left, position }
+  var peaks = Peaks { speed: at_rest, acceleration: at_rest }
+  for phase in phases {
+    for index in 0..intervals + 1 {
+      time = phase.start + Int(i128(phase.end - phase.start) * index / intervals)
+      peaks.include(phase, time, sample(phase, index, intervals), deck)
+    }
+  }
+
+  peaks
+}
