@@ -1,0 +1,12 @@
+import motion/move { Deck }
+import motion/samples { cue_of, standing_at }
+
+test "a plan is made only if its stretches bring the move within both limits" {
+  wagon = cue_of(500, 0, [(1000, 1000), (1000, 0)])
+  move = Move { revolve: standing_at(0), wagon, deck: Deck { length: 2.0, width: 1.0 } }
+  limits =
+    each(Limits { speed: 500, acceleration: 9000 }, Limits { speed: 9000, acceleration: 250 })
+  expect Plan.new(move, Stretches { wagon: 199 }, limits) fails OverLimit { .. }
+  expect Plan.new(move, Stretches { revolve: 200 }, limits) fails OverLimit { .. }
+  expect Plan.new(move, Stretches { wagon: 200 }, limits).planned.wagon.end() == 450_000
+}
