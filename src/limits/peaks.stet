@@ -96,3 +96,13 @@ pub fn find_peaks(phases: [Phase], deck: Deck, intervals: Intervals) -> Peaks {
 
   peaks
 }
+
+// Checks a single moment of the move.
+pub fn is_within_at(move: Move, time: Ticks, limits: Limits) -> Bool {
+  pose = move.phase_from(time).pose_after(0.0)
+  Corner.all.all(corner => {
+    motion = pose.corner(move.deck, corner)
+    reading(motion.velocity) <= as_reading(limits.speed)
+      and reading(motion.acceleration) <= as_reading(limits.acceleration)
+  })
+}

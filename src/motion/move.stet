@@ -19,6 +19,15 @@ pub table Corner | label: Str    | forward: F64 | left: F64 {
 
 pub data Move { revolve: Cue, wagon: Cue, deck: Deck }
 
+pub type Drive = revolve | wagon
+
+pub fn Move.cue(self, drive: Drive) -> read Cue {
+  match drive {
+    :revolve => @revolve
+    :wagon => @wagon
+  }
+}
+
 pub fn Move.start(self) -> Ticks { min(@revolve.start(), @wagon.start()) }
 
 pub fn Move.end(self) -> Ticks { max(@revolve.end(), @wagon.end()) }
