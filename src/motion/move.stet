@@ -19,7 +19,10 @@ pub table Corner | label: Str    | forward: F64 | left: F64 {
 
 pub data Move { revolve: Cue, wagon: Cue, deck: Deck }
 
-pub type Drive = revolve | wagon
+pub table Drive | unit: Str {
+  revolve       | "deg"
+  wagon         | "m"
+}
 
 pub fn Move.cue(self, drive: Drive) -> read Cue {
   match drive {

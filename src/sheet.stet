@@ -1,0 +1,164 @@
+// Reads a cue sheet, the text in which the engineer enters a move. README.md shows the format.
+import limits/peaks { Limit, Limits }
+import motion/move { Deck, Drive, Move }
+import profiles/cue { Cue }
+import profiles/profile { Ms, Profile, SegmentMs, Thousandths, max_ms, max_thousandths }
+
+pub data Sheet { move: Move, limits: Limits }
+
+// A line that's missing has no number.
+pub data Mistake { line: Int?, message: Text }
+
+data BadLine { message: Text }
+
+// The lines that a sheet has exactly one of.
+table Heading        | form: Str {
+  speed_limit        | "limit speed N m/s"
+  acceleration_limit | "limit acceleration N m/s2"
+  wagon_size         | "wagon size N m long N m wide"
+  revolve_cue        | "revolve cue at N ms from N deg"
+  wagon_cue          | "wagon cue at N ms from N m"
+}
+
+type ThreePlaces = Decimal(3)
+
+fn read_ms(word: Str, least: Int) -> Int {
+  if word.to_int() is some(ms) and least <= ms <= max_ms { return ms }
+  fail BadLine { message: "'{word}' isn't a whole number of milliseconds from {least} to {max_ms}" }
+}
+
+fn read_thousandths(word: Str) -> Thousandths {
+  number = ThreePlaces.read(word) else fail not_a_number(word)
+  Thousandths.of(number.units) else fail not_a_number(word)
+}
+
+fn not_a_number(word: Str) -> BadLine {
+  most = max_thousandths / 1000
+  BadLine { message: "'{word}' isn't a number from -{most} to {most} with at most 3 decimals" }
+}
+
+fn read_positive(word: Str) -> Limit {
+  Limit.of(read_thousandths(word)) else fail BadLine { message: "'{word}' has to be above 0" }
+}
+
+fn read_metres(word: Str) -> F64 { F64(read_positive(word)) / 1000.0 }
+
+// A cue whose steps are still being read. `line` is that of its heading.
+data DraftCue { drive: Drive, line: Int, start: Ms, origin: Thousandths, profile: Profile }
+
+type Draft {
+  speed: Limit? = none,
+  acceleration: Limit? = none,
+  deck: Deck? = none,
+  cues: List<DraftCue> = [],
+  seen: Set<Heading> = Set(),
+}
+
+fn Draft.note(edit self, heading: Heading) {
+  if @seen.has(heading) {
+    fail BadLine { message: "this is a second '{heading.form}' line" }
+  }
+
+  @seen.add(heading)
+}
+
+fn cue_heading(drive: Drive) -> Heading {
+  if drive == :revolve { :revolve_cue } else { :wagon_cue }
+}
+
+fn Draft.begin_cue(edit self, drive: Drive, line: Int, start: Str, origin: Str) {
+  @note(cue_heading(drive))
+  @cues.push(DraftCue {
+    drive,
+    line,
+    start: read_ms(start, 0),
+    origin: read_thousandths(origin),
+    profile: Profile.new(),
+  })
+}
+
+fn DraftCue.add_step(edit self, words: [Str]) {
+  speed_unit = "{@drive.unit}/s"
+  match words {
+    ["hold", duration, "ms"] => @profile.hold(read_ms(duration, 1))
+    ["ramp", duration, "ms", "to", speed, unit] if unit == speed_unit =>
+      @profile.ramp(read_ms(duration, 1), read_thousandths(speed))
+    else => fail BadLine { message: "expected 'ramp N ms to N {speed_unit}' or 'hold N ms'" }
+  }
+}
+
+fn Draft.add_line(edit self, line: Int, words: [Str]) {
+  match words {
+    [] => {}
+    ["limit", "speed", speed, "m/s"] => {
+      @note(:speed_limit)
+      @speed = read_positive(speed)
+    }
+    ["limit", "acceleration", acceleration, "m/s2"] => {
+      @note(:acceleration_limit)
+      @acceleration = read_positive(acceleration)
+    }
+    ["wagon", "size", length, "m", "long", width, "m", "wide"] => {
+      @note(:wagon_size)
+      @deck = Deck { length: read_metres(length), width: read_metres(width) }
+    }
+    ["revolve", "cue", "at", start, "ms", "from", origin, "deg"] =>
+      @begin_cue(:revolve, line, start, origin)
+    ["wagon", "cue", "at", start, "ms", "from", origin, "m"] =>
+      @begin_cue(:wagon, line, start, origin)
+    ["ramp" | "hold", ..] => {
+      edit current = @cues.last() else fail BadLine { message: "a step has to follow a cue's line" }
+      current.add_step(words) catch profile.TooLong(_) {
+        fail BadLine { message: "the cue is longer than {max_ms} ms" }
+      }
+    }
+    [keyword, ..] => fail unknown_line(keyword)
+  }
+}
+
+fn unknown_line(keyword: Str) -> BadLine {
+  forms = Heading.all
+    .filter(heading => heading.form.starts_with("{keyword} "))
+    .map(heading => "'{heading.form}'")
+  if forms.is_empty() {
+    return BadLine {
+      message: "expected limit, wagon, revolve, ramp or hold, but found '{keyword}'",
+    }
+  }
+
+  BadLine { message: "expected {forms.join(" or ")}" }
+}
+
+fn missing(heading: Heading) -> Mistake {
+  Mistake { line: none, message: "the sheet has no '{heading.form}' line" }
+}
+
+fn Draft.finished_cue(self, drive: Drive) -> Cue {
+  draft = @cues.first_where(draft => draft.drive == drive) else fail missing(cue_heading(drive))
+  Cue.new(draft.start, draft.origin, draft.profile) catch unfinished {
+    message = match unfinished {
+      :no_steps => "the {drive.name} cue has no ramp or hold"
+      :still_moving => "the {drive.name} cue has to end with a ramp to 0 {drive.unit}/s"
+    }
+
+    fail Mistake { line: draft.line, message }
+  }
+}
+
+pub fn parse(text: Str) -> Sheet {
+  var draft = Draft {}
+  for index, line in text.trim_prefix("\u{feff}").lines() {
+    (content, _) = line.cut('#')
+    draft.add_line(index + 1, content.words().list()) catch bad {
+      fail Mistake { line: index + 1, message: bad.message }
+    }
+  }
+
+  speed = draft.speed else fail missing(:speed_limit)
+  acceleration = draft.acceleration else fail missing(:acceleration_limit)
+  deck = draft.deck else fail missing(:wagon_size)
+  Sheet {
+    move: Move { revolve: draft.finished_cue(:revolve), wagon: draft.finished_cue(:wagon), deck },
+    limits: Limits { speed, acceleration },
+  }
+}

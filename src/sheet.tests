@@ -1,0 +1,66 @@
+import motion/samples { cue_of }
+
+const crossing: Str = embed "../examples/crossing.cues"
+
+// Returns the mistake that's reported after one change to the example.
+fn mistake_after(before: Str, after: Str) -> (Int?, Text) {
+  _ = parse(crossing.replace(before, after)) catch mistake {
+    return (mistake.line, mistake.message)
+  }
+
+  panic("the sheet was accepted")
+}
+
+test "reads the example, also as Windows saves it" {
+  sheet = parse(each(Text(crossing), "\u{feff}" + crossing.replace("\n", "\r\n")))
+  expect sheet.limits == Limits { speed: 1000, acceleration: 500 }
+  expect sheet.move.deck == Deck { length: 2.4, width: 1.8 }
+  expect sheet.move.revolve == cue_of(0, 0, [(3000, 15_000), (9000, 15_000), (3000, 0)])
+  expect sheet.move.wagon == cue_of(2000, -3000, [(2000, 600), (8000, 600), (2000, 0)])
+}
+
+test "a wrong unit is refused" {
+  expect mistake_after("15 deg/s", each("15 rpm", "15 m/s", "15"))
+    == (7, "expected 'ramp N ms to N deg/s' or 'hold N ms'")
+  expect mistake_after("8000 ms", "8 s") == (13, "expected 'ramp N ms to N m/s' or 'hold N ms'")
+  expect mistake_after("1 m/s", "1 ft/s")
+    == (2, "expected 'limit speed N m/s' or 'limit acceleration N m/s2'")
+}
+
+test "a number that's out of range, or that would have to be rounded, is refused" {
+  speed = each("0.6001", "1000001", "-1000001", "nan", "0,6", "99999999999999999999")
+  expect mistake_after("0.6", speed)
+    == (12, "'{speed}' isn't a number from -1000000 to 1000000 with at most 3 decimals")
+
+  duration = each("0", "-5", "1.5", "1000000001")
+  expect mistake_after("9000", duration)
+    == (8, "'{duration}' isn't a whole number of milliseconds from 1 to 1000000000")
+
+  expect mistake_after("at 0", "at -1")
+    == (6, "'-1' isn't a whole number of milliseconds from 0 to 1000000000")
+  expect mistake_after("9000", "999999999") == (8, "the cue is longer than 1000000000 ms")
+  expect mistake_after("0.5", "0") == (3, "'0' has to be above 0")
+  expect mistake_after("1.8", "-1.8") == (4, "'-1.8' has to be above 0")
+}
+
+test "a line that's missing, repeated or out of place is refused" {
+  expect mistake_after("limit speed", "#") == (none, "the sheet has no 'limit speed N m/s' line")
+  expect mistake_after("# Act", "limit speed 9 m/s #")
+    == (2, "this is a second 'limit speed N m/s' line")
+  expect mistake_after("wagon cue at 2000 ms from -3 m", "revolve cue at 0 ms from 0 deg")
+    == (11, "this is a second 'revolve cue at N ms from N deg' line")
+  expect mistake_after("# Act", "hold 5 ms #") == (1, "a step has to follow a cue's line")
+  expect mistake_after("# Act", "Act")
+    == (1, "expected limit, wagon, revolve, ramp or hold, but found 'Act'")
+}
+
+test "a cue that's empty, or that doesn't stop, is refused" {
+  expect mistake_after("\n  ", "\n# ") == (6, "the revolve cue has no ramp or hold")
+  expect mistake_after("to 0 m/s", "to 0.1 m/s")
+    == (11, "the wagon cue has to end with a ramp to 0 m/s")
+}
+
+test "a damaged sheet is read or refused, without a panic" (position: u16, noise: Text) {
+  at = Int(position) % crossing.size
+  _ = parse("{crossing[..at]}{noise}{crossing[at + 1..]}") catch _ { return }
+}
