@@ -8,3 +8,4 @@ limits src/main.stet
 folder src/profiles trusted
 folder src/motion trusted
 folder src/limits trusted
+folder src/printing trusted
