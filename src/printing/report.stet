@@ -1,0 +1,83 @@
+// The printed plan: what's worst in the entered move, what's proposed, and the timeline.
+pub module
+
+import unicode
+import limits/peaks { Limit, Limits, Peak, Peaks, as_reading }
+import limits/plan { Plan, peaks_of }
+import motion/move { Drive, Move }
+import profiles/cue { units, unstretched }
+import ./figures
+import ./timeline { timeline }
+
+// A peak beside its limit.
+data Finding { name: Str, unit: Str, peak: Peak, limit: Limit }
+
+fn Finding.percent(self) -> F64 { @peak.reading * 100.0 / as_reading(@limit) }
+
+fn Finding.cells(self) -> List<Text> {
+  [
+    "{@name} ({@unit})",
+    figures.reading(@peak.reading),
+    figures.reading(as_reading(@limit)),
+    "{@percent().ceil().to_fixed(0)}%",
+    figures.ms(@peak.time),
+    @peak.corner.label,
+    figures.three_places(@peak.position.x),
+    figures.three_places(@peak.position.y),
+  ]
+}
+
+fn indented(lines: Str) -> Text { lines.lines().map(line => "  {line}\n").join("") }
+
+fn verdict(title: Str, peaks: Peaks, limits: Limits) -> Text {
+  speed = Finding { name: "speed", unit: "m/s", peak: peaks.speed, limit: limits.speed }
+  acceleration = Finding {
+    name: "acceleration",
+    unit: "m/s2",
+    peak: peaks.acceleration,
+    limit: limits.acceleration,
+  }
+
+  heading: List<Text> = ["", "peak", "limit", "of limit", "at ms", "corner", "x (m)", "y (m)"]
+  findings = unicode.format_table(
+    [heading, speed.cells(), acceleration.cells()],
+    [:left, :right, :right, :right, :right, :left, :right, :right],
+  )
+
+  worst = if acceleration.percent() > speed.percent() { acceleration } else { speed }
+  standing = if peaks.are_within(limits) { "within the limits" } else { "OVER THE LIMITS" }
+  "{title}: {standing}\n{indented(findings)}"
+    + "  Worst: {worst.name} at {figures.ms(worst.peak.time)} ms, at the {worst.peak.corner.label} corner.\n"
+}
+
+fn as_entered(move: Move, limits: Limits) -> Text { verdict("As entered", peaks_of(move), limits) }
+
+fn proposal(plan: Plan, drive: Drive) -> Text {
+  entered = plan.entered.cue(drive)
+  planned = plan.planned.cue(drive)
+  change = if planned.stretch == unstretched {
+    "Leave the {drive.name} cue at {figures.ms(entered.length())} ms."
+  } else {
+    "Stretch the {drive.name} cue to {planned.stretch}%, "
+      + "from {figures.ms(entered.length())} ms to {figures.ms(planned.length())} ms."
+  }
+
+  "  {change} It still ends at {figures.three_places(units(planned.end_position()))} {drive.unit}.\n"
+}
+
+pub fn of_plan(plan: Plan) -> Text {
+  var sections: List<Text> = [as_entered(plan.entered, plan.limits)]
+  if Drive.all.any(drive => plan.planned.cue(drive).stretch != unstretched) {
+    sections.push("Proposal\n" + Drive.all.map(drive => proposal(plan, drive)).join(""))
+    sections.push(verdict("As planned", plan.peaks, plan.limits))
+  }
+
+  sections.push("Timeline\n" + indented(timeline(plan)))
+  sections.join("\n")
+}
+
+// There's no timeline here, so that nobody can run a move that's over the limits from it.
+pub fn without_plan(entered: Move, limits: Limits, stretchable: [Drive]) -> Text {
+  cues = stretchable.map(drive => "the {drive.name} cue").join(" and ")
+  "{as_entered(entered, limits)}\nNo plan: stretching {cues} doesn't bring this move within the limits.\n"
+}
