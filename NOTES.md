@@ -12,3 +12,15 @@
 4. Any time within a cue belongs to exactly one of its segments, and looking it up finds that one.
 5. A cue's segments add up to its length.
 6. My cues are stretched no more than they have to be, and not at all if they're within the limits.
+
+## Other rules
+- From 1000% up, stretches have three significant figures: 1000%, 1010% and so on.
+- Of two plans that add the same time, the one that stretches the revolve less is offered.
+- A hold at rest is part of its cue, and is stretched with it. The timeline calls it a "wait".
+- Stretched times are printed exactly, so they may have hundredths of a millisecond.
+- A move that's exactly at a limit is within it. Speeds and accelerations are compared to nine decimals.
+- Peaks and their percentages are printed rounded up. "Worst" is the peak that's the greater share of its limit, or speed in a tie.
+- Of samples that tie for a peak, the earliest is named, and then the front before the rear and the left before the right.
+- Without a plan, the entered move's peaks are printed, and no timeline.
+- A sheet has one of each limit, one size and one cue for each drive, in any order. Steps belong to the cue above them. Only the first mistake is reported.
+- So that the arithmetic stays exact, a cue's start and its length are each at most 1,000,000,000 ms, other numbers are within ±1,000,000, and a stretch is at most 1,000,000,000%.
