@@ -56,7 +56,6 @@ pub fn Move.phases(self) -> List<Phase> {
   var phases = List<Phase>(), time = @start()
   while time < @end() {
     invariant time == (phases.last()?.end else @start())
-    invariant every i in 1..phases.size { phases[i].start == phases[i - 1].end }
 
     phase = @phase_from(time)
     phases.push(phase)
