@@ -43,6 +43,9 @@ pub data Phase { start: Ticks, end: Ticks, revolve: DriveState, wagon: DriveStat
 pub fn Move.phase_from(self, start: Ticks) -> Phase {
   require start < @end()
   claim result.start == start and start < result.end <= @end()
+  claim every time in start..result.end {
+    @revolve.find(time) == @revolve.find(start) and @wagon.find(time) == @wagon.find(start)
+  }
 
   end = min(@revolve.next_change(start) else @end(), @wagon.next_change(start) else @end())
   Phase { start, end, revolve: @revolve.state_at(start), wagon: @wagon.state_at(start) }

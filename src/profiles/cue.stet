@@ -130,6 +130,7 @@ pub fn Cue.find(self, time: Ticks) -> Size? {
 pub fn Cue.next_change(self, time: Ticks) -> Ticks? {
   claim (result is none) == (time >= @end())
   claim if result is some(change) { time < change <= @end() }
+  claim every later in time..(result else Int.max_value()) { @find(later) == @find(time) }
 
   if @find(time) is some(index) { return @step(index).end }
   if time < @start() { @start() } else { none }
