@@ -24,21 +24,10 @@ END
 grep -q '^As planned: within the limits' out
 test "$(grep -c ' ms to \| ramp to \| hold at ' out)" = 2004  # 2 stretches and 2,002 steps
 
-# No stretch is enough for this, so the search tries every pair, without overflowing.
-cat > extreme <<END
-limit speed 0.001 m/s
-limit acceleration 0.001 m/s2
-wagon size 1000000 m long 1000000 m wide
-revolve cue at 1000000000 ms from 1000000 deg
-ramp 1 ms to 1000000 deg/s
-hold 999999998 ms
-ramp 1 ms to 0 deg/s
-wagon cue at 1000000000 ms from -1000000 m
-ramp 1 ms to -1000000 m/s
-hold 999999998 ms
-ramp 1 ms to 0 m/s
-END
-code=0
-"$PROGRAM" extreme > out || code=$?
-test "$code" = 1
-grep -q '^No plan' out
+# Each cue is taken to its greatest stretch without overflowing. slow/every_pair.sh does both.
+for cue in revolve wagon; do
+  code=0
+  "$PROGRAM" "$(dirname "$0")/extreme.cues" --only "$cue" > out || code=$?
+  test "$code" = 1
+  grep -q '^No plan' out
+done
