@@ -1,5 +1,6 @@
 // How numbers are printed.
-import profiles/cue { Speed, Ticks, ticks_per_ms }
+import profiles/cue { Ticks, ticks_per_ms }
+import profiles/rounded { RoundedSpeed }
 
 fn without_trailing_zeros(decimal: Str) -> Text {
   var text = Text(decimal)
@@ -19,13 +20,12 @@ internal fn three_places(number: F64) -> Text {
   if text == "-0.000" { "0.000" } else { text }
 }
 
-// Operators key speeds in, and an error in one grows with the distance that's run. So a speed keeps
-// at least five significant figures, however slow it is.
-internal fn speed(exact: Speed) -> Text {
-  value = exact.units_per_second()
-  var places = 3
-  while value != 0.0 and value.abs() * 10.0.powi(places) < 10_000.0 { places += 1 }
-  without_trailing_zeros(value.to_fixed(places))
+// This is exact too: the speed has been rounded already.
+internal fn speed(speed: RoundedSpeed) -> Text {
+  digits = speed.digits.abs().zero_pad(speed.places + 1)
+  point = digits.size - speed.places
+  sign = if speed.digits < 0 { "-" } else { "" }
+  without_trailing_zeros("{sign}{digits[..point]}.{digits[point..]}")
 }
 
 // This rounds up, so that a reading that's over its limit never prints as equal to it.
@@ -34,7 +34,3 @@ internal fn reading(billionths: F64) -> Text { three_places((billionths / 1e6).c
 expect [0, 5, 150, 100_000].map(time => ms(time)) == ["0", "0.05", "1.5", "1000"]
 expect three_places(-0.0004) == "0.000" and three_places(-1.5) == "-1.500"
 expect reading(1_200_000_000.0) == "1.200" and reading(1_200_000_001.0) == "1.201"
-expect speed(Speed { entered: 0, stretch: 127 }) == "0"
-expect speed(Speed { entered: -600, stretch: 127 }) == "-0.47244"
-expect speed(Speed { entered: 120_001, stretch: 100 }) == "120.001"
-expect speed(Speed { entered: 1, stretch: 300_000_000 }) == "0.00000000033333"

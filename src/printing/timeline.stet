@@ -3,12 +3,13 @@ import unicode
 import limits/plan { Plan }
 import motion/move { Drive }
 import profiles/cue { Cue, Step, Ticks, units }
+import profiles/rounded { fewest_figures, round_speed }
 import ./figures
 
 data Row { time: Ticks, cells: List<Text> }
 
 fn action(drive: Drive, step: Step) -> Text {
-  speed = "{figures.speed(step.to_speed)} {drive.unit}/s"
+  speed = "{figures.speed(round_speed(step.to_speed, fewest_figures))} {drive.unit}/s"
   if step.from_speed != step.to_speed { return "ramp to {speed}" }
   if step.to_speed.entered == 0 { "wait" } else { "hold at {speed}" }
 }
