@@ -139,6 +139,27 @@ pub fn Cue.next_change(self, time: Ticks) -> Ticks? {
 // What a drive is doing at a moment, in units and seconds.
 pub data DriveState { position: F64, speed: F64 = 0.0, acceleration: F64 = 0.0 }
 
+// A step in units and seconds. In a hold, the two speeds are equal.
+pub data Ramp { start: Ticks, end: Ticks, from_speed: F64, to_speed: F64, from_position: F64 }
+
+pub fn Step.ramp(self) -> Ramp {
+  Ramp {
+    start: @start,
+    end: @end,
+    from_speed: @from_speed.units_per_second(),
+    to_speed: @to_speed.units_per_second(),
+    from_position: units(@from_position),
+  }
+}
+
+pub fn Ramp.state_at(self, time: Ticks) -> DriveState {
+  acceleration = (@to_speed - @from_speed) / seconds(@end - @start)
+  elapsed = seconds(time - @start)
+  speed = @from_speed + acceleration * elapsed
+  position = @from_position + (@from_speed + speed) / 2.0 * elapsed
+  DriveState { position, speed, acceleration }
+}
+
 // The acceleration is the one that applies from this time until the next change.
 pub fn Cue.state_at(self, time: Ticks) -> DriveState {
   index = @find(time) else {
@@ -146,11 +167,5 @@ pub fn Cue.state_at(self, time: Ticks) -> DriveState {
     return DriveState { position: units(resting_at) }
   }
 
-  step = @step(index)
-  from_speed = step.from_speed.units_per_second()
-  acceleration = (step.to_speed.units_per_second() - from_speed) / seconds(step.end - step.start)
-  elapsed = seconds(time - step.start)
-  speed = from_speed + acceleration * elapsed
-  position = units(step.from_position) + (from_speed + speed) / 2.0 * elapsed
-  DriveState { position, speed, acceleration }
+  @step(index).ramp().state_at(time)
 }

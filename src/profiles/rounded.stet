@@ -1,7 +1,7 @@
 // Speeds as the operators get them. A stretched speed seldom has an exact decimal, so it's rounded.
 pub module
 
-import ./cue { Speed, unstretched }
+import ./cue { Cue, DriveState, Ramp, Speed, Ticks, seconds, units, unstretched }
 
 // Operators key speeds in, and an error in one grows with the distance that's run. So a speed keeps
 // at least five significant figures, however slow it is. Twelve still fit a float exactly.
@@ -40,4 +40,49 @@ pub fn round_speed(exact: Speed, figures: Figures) -> RoundedSpeed {
 
   size = Int((2 * scaled + exact.stretch) / (2 * exact.stretch))
   RoundedSpeed { digits: if exact.entered < 0 { -size } else { size }, places }
+}
+
+// A cue as it runs when the operators key in rounded speeds. Its times are exact, but its positions
+// are where those speeds lead, so they drift a little from the exact cue's.
+pub type RoundedCue {
+  pub readonly exact: Cue,
+  // Step i goes from item i of each list to item i + 1.
+  pub readonly speeds: List<RoundedSpeed>,
+  pub readonly positions: List<F64>,
+}
+
+pub fn RoundedCue.new(exact: Cue, figures: Figures) -> RoundedCue {
+  var speeds: List<RoundedSpeed> = [RoundedSpeed { digits: 0, places: 0 }]
+  var positions: List<F64> = [units(exact.start_position())]
+  for index in 0..exact.step_count() {
+    step = exact.step(index)
+    speed = round_speed(step.to_speed, figures)
+    mean_speed = (speeds[index].units_per_second() + speed.units_per_second()) / 2.0
+    positions.push(positions[index] + mean_speed * seconds(step.end - step.start))
+    speeds.push(speed)
+  }
+
+  RoundedCue { exact, speeds, positions }
+}
+
+pub fn RoundedCue.ramp(self, index: Size) -> Ramp {
+  require index < @exact.step_count()
+
+  step = @exact.step(index)
+  Ramp {
+    start: step.start,
+    end: step.end,
+    from_speed: @speeds[index].units_per_second(),
+    to_speed: @speeds[index + 1].units_per_second(),
+    from_position: @positions[index],
+  }
+}
+
+pub fn RoundedCue.state_at(self, time: Ticks) -> DriveState {
+  index = @exact.find(time) else {
+    resting_at = if time < @exact.start() { 0 } else { @exact.step_count() }
+    return DriveState { position: @positions[resting_at] }
+  }
+
+  @ramp(index).state_at(time)
 }
