@@ -2,7 +2,9 @@
 pub module
 
 import motion/move { Move }
+import motion/rounded_move { RoundedMove }
 import profiles/cue { Cue, Stretch, unstretched }
+import profiles/rounded { fewest_figures, most_figures }
 import ./peaks { Limits, Peaks, as_reading, find_peaks, intervals_per_phase, is_bounded, sample }
 
 pub data Stretches { revolve: Stretch = unstretched, wagon: Stretch = unstretched }
@@ -27,6 +29,7 @@ spec fn keeps_place(planned: Cue, entered: Cue) -> Bool {
 pub type Plan {
   pub readonly entered: Move,
   pub readonly planned: Move,
+  pub readonly printed: RoundedMove,  // the planned move, with the speeds that its timeline gives
   pub readonly limits: Limits,
   pub readonly peaks: Peaks,  // of the planned move
 }
@@ -47,6 +50,21 @@ pub type Plan {
 
 pub data OverLimit { peaks: Peaks }
 
+// Rounding a speed either way can take a corner over a limit, so the rounded move is checked too.
+// Its speeds get the fewest figures that keep it within them.
+fn round_within(planned: Move, limits: Limits) -> RoundedMove {
+  var figures = fewest_figures
+  loop {
+    rounded = RoundedMove(planned, figures)
+    if not planned.is_stretched() { return rounded }  // The entered speeds are printed exactly.
+
+    peaks = find_peaks(rounded.phases(), planned.deck, intervals_per_phase)
+    if peaks.are_within(limits) { return rounded }
+    if figures == most_figures { fail OverLimit { peaks } }
+    figures += 1
+  }
+}
+
 pub fn Plan.new(entered: Move, stretches: Stretches, limits: Limits) -> Plan {
   claim if succeeds {
     identical(result.entered, entered) and result.limits == limits
@@ -55,5 +73,5 @@ pub fn Plan.new(entered: Move, stretches: Stretches, limits: Limits) -> Plan {
   planned = stretch_move(entered, stretches)
   peaks = peaks_of(planned)
   if not peaks.are_within(limits) { fail OverLimit { peaks } }
-  Plan { entered, planned, limits, peaks }
+  Plan { entered, planned, printed: round_within(planned, limits), limits, peaks }
 }

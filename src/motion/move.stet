@@ -3,7 +3,7 @@ pub module
 
 import math { pi }
 import extra/dual { Dual, Elementary }
-import profiles/cue { Cue, DriveState, Ticks }
+import profiles/cue { Cue, DriveState, Ticks, unstretched }
 import ./floor { Motion, Vector }
 
 // In metres. The length lies along the track.
@@ -29,6 +29,10 @@ pub fn Move.cue(self, drive: Drive) -> read Cue {
     :revolve => @revolve
     :wagon => @wagon
   }
+}
+
+pub fn Move.is_stretched(self) -> Bool {
+  @revolve.stretch != unstretched or @wagon.stretch != unstretched
 }
 
 pub fn Move.start(self) -> Ticks { min(@revolve.start(), @wagon.start()) }

@@ -67,7 +67,7 @@ fn proposal(plan: Plan, drive: Drive) -> Text {
 
 pub fn of_plan(plan: Plan) -> Text {
   var sections: List<Text> = [as_entered(plan.entered, plan.limits)]
-  if Drive.all.any(drive => plan.planned.cue(drive).stretch != unstretched) {
+  if plan.planned.is_stretched() {
     sections.push("Proposal\n" + Drive.all.map(drive => proposal(plan, drive)).join(""))
     sections.push(verdict("As planned", plan.peaks, plan.limits))
   }

@@ -1,10 +1,13 @@
 // A plain model of the stage, which runs a printed plan as the operators would. It shares no code
-// with the planner, and measures the corners' motion by differences of their positions.
+// with the planner, and measures the corners' motion in two ways: by differences of their
+// positions, and by the textbook formulas, which are exact enough to see a billionth.
+import limits/plan { Stretches, stretch_move }
 import limits/search { least_stretch }
-import motion/samples { Sketch, move_of }
+import motion/move { Deck }
+import motion/samples { Sketch, cue_of, move_of, standing_at }
 
 data Ramp { start: F64, seconds: F64, speed: F64 }
-data Run { origin: F64, ramps: List<Ramp> }
+data Run { origin: F64, ramps: List<Ramp>, stop: F64 = 0.0 }
 
 fn number(word: Str) -> F64 { word.to_float() else panic("{word} isn't a number") }
 
@@ -14,6 +17,10 @@ fn read_run(printed: Str, name: Str) -> Run {
     (at, speed, ms, from) = match line.words().list() {
       [at, cue, _, _, speed, _, ms, from, _, _] if cue == name => (at, number(speed), ms, from)
       [at, cue, "wait", ms, from, _, _] if cue == name => (at, 0.0, ms, from)
+      [at, cue, "stopped"] if cue == name => {
+        run.stop = number(at) / 1000.0
+        continue
+      }
       else => continue
     }
 
@@ -35,7 +42,19 @@ fn Run.position(self, time: F64) -> F64 {
   position
 }
 
-fn Run.end(self) -> F64 { @ramps[0].start + @ramps.sum(ramp => ramp.seconds) }
+// Returns the speed and acceleration at `time`, in the step that's running at `during`.
+fn Run.rates(self, time: F64, during: F64) -> (F64, F64) {
+  index = @ramps.find_last_where(ramp => ramp.start <= during < @stop) else return (0.0, 0.0)
+  ramp = @ramps[index]
+  before = if index == 0 { 0.0 } else { @ramps[index - 1].speed }
+  acceleration = (ramp.speed - before) / ramp.seconds
+  (before + acceleration * (time - ramp.start), acceleration)
+}
+
+fn read_timeline(plan: Plan) -> (Run, Run) {
+  (_, some(printed)) = of_plan(plan).cut_text("Timeline") else panic("no timeline")
+  (read_run(printed, "revolve"), read_run(printed, "wagon"))
+}
 
 fn on_floor(revolve: Run, wagon: Run, along: F64, across: F64, time: F64) -> (F64, F64) {
   angle = revolve.position(time).to_radians()
@@ -54,13 +73,11 @@ test "running the printed timeline throws no corner past the limits" (
   set_time_limit(120s)
   move = move_of(revolve_sketch, wagon_sketch)
   plan = least_stretch(move, Limits { speed, acceleration }, Drive.all) else panic("no plan")
-  (_, some(printed)) = of_plan(plan).cut_text("Timeline") else panic("no timeline")
-  revolve = read_run(printed, "revolve")
-  wagon = read_run(printed, "wagon")
+  (revolve, wagon) = read_timeline(plan)
 
-  // The printed speeds are rounded, so allow a thousandth.
-  slack = 1.001
-  step = max(revolve.end(), wagon.end()) / 2000.0
+  // These moments fall between the planner's samples, which may miss a peak by 0.004%.
+  slack = 1.00004
+  step = max(revolve.stop, wagon.stop) / 2000.0
   for tick in 0..=2000 {
     time = F64(tick) * step
     for (along, across) in [(1.2, 0.9), (1.2, -0.9), (-1.2, 0.9), (-1.2, -0.9)] {
@@ -72,4 +89,91 @@ test "running the printed timeline throws no corner past the limits" (
         <= F64(acceleration) / 1000.0 * slack
     }
   }
+}
+
+// Returns the greatest speed and acceleration of any corner, at 1,001 moments from each line of the
+// timeline to the next.
+fn printed_peaks(plan: Plan, deck: Deck) -> (F64, F64) {
+  (revolve, wagon) = read_timeline(plan)
+  var cuts = (revolve.ramps + wagon.ramps).map(ramp => ramp.start) + [revolve.stop, wagon.stop]
+  cuts.sort_by(cut => cut)
+  cuts.dedup()
+
+  var fastest = 0.0, harshest = 0.0
+  for piece in 1..cuts.size {
+    (from, to) = (cuts[piece - 1], cuts[piece])
+    for moment in 0..=1000 {
+      time = from + (to - from) * F64(moment) / 1000.0
+      (turn, turn_change) = revolve.rates(time, during: from)
+      (omega, alpha) = (turn.to_radians(), turn_change.to_radians())
+      (speed, acceleration) = wagon.rates(time, during: from)
+      middle = wagon.position(time)
+      for (along, across) in [(0.5, 0.5), (0.5, -0.5), (-0.5, 0.5), (-0.5, -0.5)] {
+        (x, y) = (middle + along * deck.length, across * deck.width)
+        outward = acceleration - alpha * y - omega * omega * x
+        sideways = alpha * x + 2.0 * omega * speed - omega * omega * y
+        fastest = max(fastest, (speed - omega * y).hypot(omega * x))
+        harshest = max(harshest, outward.hypot(sideways))
+      }
+    }
+  }
+
+  (fastest, harshest)
+}
+
+// Plans the move, and returns the report if its timeline keeps to the limits, to nine decimals.
+fn safe_report(move: Move, limits: Limits) -> Text {
+  plan = least_stretch(move, limits, Drive.all) else panic("no plan")
+  (fastest, harshest) = printed_peaks(plan, move.deck)
+  expect fastest <= F64(limits.speed) / 1000.0 + 1e-9
+  expect harshest <= F64(limits.acceleration) / 1000.0 + 1e-9
+  of_plan(plan)
+}
+
+const square = Deck { length: 2.0, width: 2.0 }
+
+test "a speed gets another figure if five would round it over the limit" {
+  // At 10.433 deg/s, a corner would move at 1.000005 m/s.
+  revolve = cue_of(0, 0, [(3000, 41_000), (3000, 0)])
+  move = Move { revolve, wagon: standing_at(4400), deck: square }
+  report = safe_report(move, Limits { speed: 1000, acceleration: 500 })
+  expect report.contains("revolve cue to 393%") and report.contains("ramp to 10.4326 deg/s")
+}
+
+test "rounding can't make a short ramp too steep" {
+  // Five figures would give 1.0945 to 1.0955 m/s in 1.1 ms, which is 10% over the limit.
+  wagon = cue_of(0, 0, [(5000, 1204), (1, 1205), (5000, 0)])
+  move = Move { revolve: standing_at(0), wagon, deck: square }
+  report = safe_report(move, Limits { speed: 9000, acceleration: 827 })
+  expect report.contains("wagon cue to 110%")
+}
+
+test "a stretch is passed over if no figures keep it within the limits" {
+  // At 300%, the short ramp is exactly at the limit, from 9.99666… to 10.02666… m/s.
+  wagon = cue_of(0, 0, [(9000, 29_990), (1, 30_080), (9000, 0)])
+  move = Move { revolve: standing_at(0), wagon, deck: square }
+  limits = Limits { speed: 900_000, acceleration: 10_000 }
+  expect peaks_of(stretch_move(move, Stretches { wagon: 300 })).are_within(limits)
+  expect safe_report(move, limits).contains("wagon cue to 301%")
+}
+
+type Slower = Int where 100 <= it <= 130
+
+fn limit_just_above(peak: Peak) -> Limit {
+  max((peak.reading / 1e6).ceil().to_int() else panic("it's small"), 1)
+}
+
+test "the printed timeline keeps to limits that the exact plan only just meets" (
+  revolve: Sketch,
+  wagon: Sketch,
+  revolve_stretch: Slower,
+  wagon_stretch: Slower,
+) {
+  set_time_limit(120s)
+
+  // On so large a deck, a limit's last decimal is finer than a speed's fifth figure.
+  move = Move { ..move_of(revolve, wagon), deck: Deck { length: 24_000.0, width: 18_000.0 } }
+  peaks = peaks_of(stretch_move(move, Stretches { revolve: revolve_stretch, wagon: wagon_stretch }))
+  speed = limit_just_above(peaks.speed)
+  _ = safe_report(move, Limits { speed, acceleration: limit_just_above(peaks.acceleration) })
 }
