@@ -50,6 +50,40 @@ pub spec fn is_bounded(pose: Pose, deck: Deck, speed: F64, acceleration: F64) ->
   }
 }
 
+// Any vector whose squared length is under this reads no more than the peak. The proof of that
+// needs a range, and outside it nothing is under.
+fn safe_square(peak: Reading) -> F64 {
+  if 1e3 <= peak <= 1e25 { peak * peak * 0.99e-18 } else { 0.0 }
+}
+
+proof fn under_safe_square(vector: Vector, peak: Reading) {
+  claim if vector.squared_length() < safe_square(peak) { reading(vector) <= peak }
+}
+
+// Most samples are far below the peaks so far. This tells so without the cost of readings.
+fn Peaks.are_well_above(self, pose: Pose, deck: Deck) -> Bool {
+  claim if result {
+    is_bounded(pose, deck, @speed.reading, @acceleration.reading)
+  }
+
+  prove every vector: Vector {
+    (if vector.squared_length() < safe_square(@speed.reading) { reading(vector) <= @speed.reading })
+      and (if vector.squared_length() < safe_square(@acceleration.reading) {
+        reading(vector) <= @acceleration.reading
+      })
+  } by {
+    under_safe_square(vector, @speed.reading)
+    under_safe_square(vector, @acceleration.reading)
+  }
+
+  speed = safe_square(@speed.reading)
+  acceleration = safe_square(@acceleration.reading)
+  Corner.all.all(corner => {
+    motion = pose.corner(deck, corner)
+    motion.velocity.squared_length() < speed and motion.acceleration.squared_length() < acceleration
+  })
+}
+
 fn Peaks.include(edit self, phase: Phase, time: Ticks, pose: Pose, deck: Deck) {
   claim @speed.reading >= old @speed.reading and @acceleration.reading >= old @acceleration.reading
   claim is_bounded(pose, deck, @speed.reading, @acceleration.reading)
@@ -89,8 +123,11 @@ pub fn find_peaks(phases: [Phase], deck: Deck, intervals: Intervals) -> Peaks {
   var peaks = Peaks { speed: at_rest, acceleration: at_rest }
   for phase in phases {
     for index in 0..intervals + 1 {
+      pose = sample(phase, index, intervals)
+      if peaks.are_well_above(pose, deck) { continue }
+
       time = phase.start + Int(i128(phase.end - phase.start) * index / intervals)
-      peaks.include(phase, time, sample(phase, index, intervals), deck)
+      peaks.include(phase, time, pose, deck)
     }
   }
 

@@ -5,7 +5,9 @@ pub module
 pub data Vector { x: F64, y: F64 }
 pub Vector is vector
 
-pub fn Vector.length(self) -> F64 { (@x * @x + @y * @y).sqrt() }
+pub fn Vector.squared_length(self) -> F64 { @x * @x + @y * @y }
+
+pub fn Vector.length(self) -> F64 { @squared_length().sqrt() }
 
 // A point's motion over the floor, in metres and seconds. Derivatives are linear, so adding or
 // scaling these gives the motion of the sum or the multiple.
