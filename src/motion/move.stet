@@ -3,7 +3,7 @@ pub module
 
 import math { pi }
 import extra/dual { Dual, Elementary }
-import profiles/cue { Cue, DriveState, Ticks, unstretched }
+import profiles/cue { Cue, DriveState, Ticks, follows_steps, unstretched }
 import ./floor { Motion, Vector }
 
 // In metres. The length lies along the track.
@@ -35,21 +35,38 @@ pub fn Move.is_stretched(self) -> Bool {
   @revolve.stretch != unstretched or @wagon.stretch != unstretched
 }
 
-pub fn Move.start(self) -> Ticks { min(@revolve.start(), @wagon.start()) }
+pub fn Move.start(self) -> Ticks {
+  claim result <= @revolve.start() and result <= @wagon.start()
 
-pub fn Move.end(self) -> Ticks { max(@revolve.end(), @wagon.end()) }
+  min(@revolve.start(), @wagon.start())
+}
+
+pub fn Move.end(self) -> Ticks {
+  claim result >= @revolve.end() and result >= @wagon.end()
+
+  max(@revolve.end(), @wagon.end())
+}
 
 // A span in which neither drive changes step, so that the motion is smooth. The drives' states are
 // those at its start.
 pub data Phase { start: Ticks, end: Ticks, revolve: DriveState, wagon: DriveState }
 
+// The phase starts from the states that the cues' steps give, and those steps last to its end.
+pub spec fn is_phase_of(phase: Phase, move: Move) -> Bool {
+  phase.start < phase.end
+    and follows_steps(phase.revolve, move.revolve, phase.start)
+    and follows_steps(phase.wagon, move.wagon, phase.start)
+    and every time in phase.start..phase.end {
+      move.revolve.find(time) == move.revolve.find(phase.start)
+        and move.wagon.find(time) == move.wagon.find(phase.start)
+    }
+}
+
 // Returns the phase that runs from this time until either drive next changes step.
 pub fn Move.phase_from(self, start: Ticks) -> Phase {
   require start < @end()
   claim result.start == start and start < result.end <= @end()
-  claim every time in start..result.end {
-    @revolve.find(time) == @revolve.find(start) and @wagon.find(time) == @wagon.find(start)
-  }
+  claim is_phase_of(result, self)
 
   end = min(@revolve.next_change(start) else @end(), @wagon.next_change(start) else @end())
   Phase { start, end, revolve: @revolve.state_at(start), wagon: @wagon.state_at(start) }
@@ -60,9 +77,12 @@ pub fn Move.phases(self) -> List<Phase> {
   claim result.size > 0 and result[0].start == @start() and result[result.size - 1].end == @end()
   claim every i in 1..result.size { result[i].start == result[i - 1].end }
 
+  claim every phase in result { is_phase_of(phase, self) }
+
   var phases = List<Phase>(), time = @start()
   while time < @end() {
     invariant time == (phases.last()?.end else @start())
+    invariant every phase in phases { is_phase_of(phase, self) }
 
     phase = @phase_from(time)
     phases.push(phase)

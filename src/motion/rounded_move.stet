@@ -1,7 +1,7 @@
 // A move as the operators run it, from the rounded speeds in its timeline.
 pub module
 
-import profiles/rounded { Figures, RoundedCue }
+import profiles/rounded { Figures, RoundedCue, follows_rounded_steps }
 import ./move { Drive, Move, Phase }
 
 pub type RoundedMove {
@@ -9,8 +9,11 @@ pub type RoundedMove {
   pub readonly revolve: RoundedCue,
   pub readonly wagon: RoundedCue,
 }
+  claim @revolve.exact == @exact.revolve and @wagon.exact == @exact.wagon
 
 pub fn RoundedMove.new(exact: Move, figures: Figures) -> RoundedMove {
+  claim identical(result.exact, exact)
+
   RoundedMove {
     exact,
     revolve: RoundedCue(exact.revolve, figures),
@@ -27,6 +30,14 @@ pub fn RoundedMove.cue(self, drive: Drive) -> read RoundedCue {
 
 // Times aren't rounded, so these begin and end when the exact move's phases do.
 pub fn RoundedMove.phases(self) -> List<Phase> {
+  claim result.size == @exact.phases().size
+  claim every i, phase in result {
+    phase.start == @exact.phases()[i].start
+      and phase.end == @exact.phases()[i].end
+      and follows_rounded_steps(phase.revolve, @revolve, phase.start)
+      and follows_rounded_steps(phase.wagon, @wagon, phase.start)
+  }
+
   @exact.phases().map(phase => Phase {
     ..phase,
     revolve: @revolve.state_at(phase.start),

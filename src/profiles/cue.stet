@@ -89,6 +89,11 @@ pub fn Cue.step(self, index: Size) -> Step {
     result.end == @end() and result.to_position == @end_position() and result.to_speed.entered == 0
   }
 
+  // It has the speeds of the entered segment, and that segment's share of the cue's time.
+  claim result.from_speed.entered == @profile.segments[index].from_speed
+  claim result.to_speed.entered == @profile.segments[index].to_speed
+  claim result.end - result.start == @profile.segments[index].duration * @stretch
+
   // Running at the slower speeds for the longer time covers exactly the step's distance.
   claim result.from_speed.stretch == @stretch and result.to_speed.stretch == @stretch
   claim (result.from_speed.entered + result.to_speed.entered) * (result.end - result.start)
@@ -143,6 +148,11 @@ pub data DriveState { position: F64, speed: F64 = 0.0, acceleration: F64 = 0.0 }
 pub data Ramp { start: Ticks, end: Ticks, from_speed: F64, to_speed: F64, from_position: F64 }
 
 pub fn Step.ramp(self) -> Ramp {
+  claim result.start == @start and result.end == @end
+  claim identical(result.from_speed, @from_speed.units_per_second())
+  claim identical(result.to_speed, @to_speed.units_per_second())
+  claim identical(result.from_position, units(@from_position))
+
   Ramp {
     start: @start,
     end: @end,
@@ -152,7 +162,33 @@ pub fn Step.ramp(self) -> Ramp {
   }
 }
 
+// The acceleration is the ramp's change of speed over its time, and the speed and position are what
+// that has led to since its start. The prover compares these formulas bit for bit with the code's.
+pub spec fn is_on_ramp(state: DriveState, ramp: Ramp, time: Ticks) -> Bool {
+  duration = F64(ramp.end - ramp.start) / 100_000.0
+  elapsed = F64(time - ramp.start) / 100_000.0
+  identical(state.acceleration, (ramp.to_speed - ramp.from_speed) / duration)
+    and identical(state.speed, ramp.from_speed + state.acceleration * elapsed)
+    and identical(
+      state.position,
+      ramp.from_position + (ramp.from_speed + state.speed) / 2.0 * elapsed,
+    )
+}
+
+pub spec fn is_resting(state: DriveState, position: F64) -> Bool {
+  identical(state.position, position) and state.speed == 0.0 and state.acceleration == 0.0
+}
+
+// The state is that of the step that contains the time, or else is at rest at one end of the cue.
+pub spec fn follows_steps(state: DriveState, cue: Cue, time: Ticks) -> Bool {
+  if cue.find(time) is some(index) { return is_on_ramp(state, cue.step(index).ramp(), time) }
+  if time < cue.start() { return is_resting(state, units(cue.start_position())) }
+  is_resting(state, units(cue.end_position()))
+}
+
 pub fn Ramp.state_at(self, time: Ticks) -> DriveState {
+  claim is_on_ramp(result, self, time)
+
   acceleration = (@to_speed - @from_speed) / seconds(@end - @start)
   elapsed = seconds(time - @start)
   speed = @from_speed + acceleration * elapsed
@@ -162,6 +198,8 @@ pub fn Ramp.state_at(self, time: Ticks) -> DriveState {
 
 // The acceleration is the one that applies from this time until the next change.
 pub fn Cue.state_at(self, time: Ticks) -> DriveState {
+  claim follows_steps(result, self, time)
+
   index = @find(time) else {
     resting_at = if time < @start() { @start_position() } else { @end_position() }
     return DriveState { position: units(resting_at) }

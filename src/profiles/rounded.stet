@@ -1,7 +1,9 @@
 // Speeds as the operators get them. A stretched speed seldom has an exact decimal, so it's rounded.
 pub module
 
-import ./cue { Cue, DriveState, Ramp, Speed, Ticks, seconds, units, unstretched }
+import ./cue {
+  Cue, DriveState, Ramp, Speed, Step, Ticks, is_on_ramp, is_resting, seconds, units, unstretched,
+}
 
 // Operators key speeds in, and an error in one grows with the distance that's run. So a speed keeps
 // at least five significant figures, however slow it is. Twelve still fit a float exactly.
@@ -50,11 +52,34 @@ pub type RoundedCue {
   pub readonly speeds: List<RoundedSpeed>,
   pub readonly positions: List<F64>,
 }
+  claim @speeds.size == @exact.step_count() + 1 and @positions.size == @speeds.size
+  claim @speeds[0].digits == 0 and identical(@positions[0], units(@exact.start_position()))
+  claim every i in 0..@exact.step_count() { runs_step(@speeds, @positions, i, @exact.step(i)) }
+
+// The step reaches its rounded speed, and covers its mean speed for its time.
+spec fn runs_step(speeds: [RoundedSpeed], positions: [F64], i: Int, step: Step) -> Bool {
+  0 <= i
+    and i + 1 < speeds.size
+    and i + 1 < positions.size
+    and is_rounding_of(speeds[i + 1], step.to_speed)
+    and identical(
+      positions[i + 1],
+      positions[i]
+        + (speeds[i].units_per_second() + speeds[i + 1].units_per_second()) / 2.0
+          * seconds(step.end - step.start),
+    )
+}
 
 pub fn RoundedCue.new(exact: Cue, figures: Figures) -> RoundedCue {
+  claim result.exact == exact
+
   var speeds: List<RoundedSpeed> = [RoundedSpeed { digits: 0, places: 0 }]
   var positions: List<F64> = [units(exact.start_position())]
   for index in 0..exact.step_count() {
+    invariant speeds.size == index + 1 and positions.size == index + 1
+    invariant speeds[0].digits == 0 and identical(positions[0], units(exact.start_position()))
+    invariant every i in 0..index { runs_step(speeds, positions, i, exact.step(i)) }
+
     step = exact.step(index)
     speed = round_speed(step.to_speed, figures)
     mean_speed = (speeds[index].units_per_second() + speed.units_per_second()) / 2.0
@@ -67,6 +92,10 @@ pub fn RoundedCue.new(exact: Cue, figures: Figures) -> RoundedCue {
 
 pub fn RoundedCue.ramp(self, index: Size) -> Ramp {
   require index < @exact.step_count()
+  claim result.start == @exact.step(index).start and result.end == @exact.step(index).end
+  claim identical(result.from_speed, @speeds[index].units_per_second())
+  claim identical(result.to_speed, @speeds[index + 1].units_per_second())
+  claim identical(result.from_position, @positions[index])
 
   step = @exact.step(index)
   Ramp {
@@ -78,7 +107,16 @@ pub fn RoundedCue.ramp(self, index: Size) -> Ramp {
   }
 }
 
+// The state is that of the step that contains the time, or else is at rest at one end of the cue.
+pub spec fn follows_rounded_steps(state: DriveState, cue: RoundedCue, time: Ticks) -> Bool {
+  if cue.exact.find(time) is some(index) { return is_on_ramp(state, cue.ramp(index), time) }
+  if time < cue.exact.start() { return is_resting(state, cue.positions[0]) }
+  is_resting(state, cue.positions[cue.positions.size - 1])
+}
+
 pub fn RoundedCue.state_at(self, time: Ticks) -> DriveState {
+  claim follows_rounded_steps(result, self, time)
+
   index = @exact.find(time) else {
     resting_at = if time < @exact.start() { 0 } else { @exact.step_count() }
     return DriveState { position: @positions[resting_at] }
