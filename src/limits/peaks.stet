@@ -44,10 +44,34 @@ pub fn sample(phase: Phase, index: Int, intervals: Intervals) -> Pose {
 
 // No corner in this pose reads above this speed or this acceleration.
 pub spec fn is_bounded(pose: Pose, deck: Deck, speed: F64, acceleration: F64) -> Bool {
+  opaque
   every corner: Corner {
     reading(pose.corner(deck, corner).velocity) <= speed
       and reading(pose.corner(deck, corner).acceleration) <= acceleration
   }
+}
+
+// No corner, in any sample of this phase, is over either limit.
+pub spec fn is_phase_within(phase: Phase, deck: Deck, limits: Limits) -> Bool {
+  opaque
+  every index in 0..=intervals_per_phase {
+    is_bounded(
+      sample(phase, index, intervals_per_phase),
+      deck,
+      as_reading(limits.speed),
+      as_reading(limits.acceleration),
+    )
+  }
+}
+
+// Two calls of `phases()` give identical floats, but the prover is slow to put one for the other.
+pub proof fn identical_phases_agree(a: Phase, b: Phase, deck: Deck, limits: Limits) {
+  about is_phase_within(a, deck, limits), is_phase_within(b, deck, limits)
+  claim if identical(a, b) and is_phase_within(a, deck, limits) { is_phase_within(b, deck, limits) }
+}
+
+pub spec fn samples_are_within(phases: [Phase], deck: Deck, limits: Limits) -> Bool {
+  every phase in phases { is_phase_within(phase, deck, limits) }
 }
 
 // Any vector whose squared length is under this reads no more than the peak. The proof of that
@@ -131,6 +155,20 @@ pub fn find_peaks(phases: [Phase], deck: Deck, intervals: Intervals) -> Peaks {
     }
   }
 
+  peaks
+}
+
+pub data OverLimit { peaks: Peaks }
+
+// The full check. It returns the peaks if they're within the limits.
+pub fn check_phases(phases: [Phase], deck: Deck, limits: Limits) -> Peaks {
+  require phases.size > 0
+  claim if succeeds {
+    result.are_within(limits) and samples_are_within(phases, deck, limits)
+  }
+
+  peaks = find_peaks(phases, deck, intervals_per_phase)
+  if not peaks.are_within(limits) { fail OverLimit { peaks } }
   peaks
 }
 

@@ -5,7 +5,7 @@ import motion/move { Move }
 import motion/rounded_move { RoundedMove }
 import profiles/cue { Cue, Stretch, unstretched }
 import profiles/rounded { fewest_figures, most_figures }
-import ./peaks { Limits, Peaks, as_reading, find_peaks, intervals_per_phase, is_bounded, sample }
+import ./peaks { Limits, Peaks, check_phases, find_peaks, intervals_per_phase, samples_are_within }
 
 pub data Stretches { revolve: Stretch = unstretched, wagon: Stretch = unstretched }
 
@@ -26,6 +26,14 @@ spec fn keeps_place(planned: Cue, entered: Cue) -> Bool {
     and planned.profile == entered.profile
 }
 
+pub spec fn is_within(move: Move, limits: Limits) -> Bool {
+  samples_are_within(move.phases(), move.deck, limits)
+}
+
+spec fn is_rounded_within(move: RoundedMove, limits: Limits) -> Bool {
+  samples_are_within(move.phases(), move.exact.deck, limits)
+}
+
 pub type Plan {
   pub readonly entered: Move,
   pub readonly planned: Move,
@@ -37,41 +45,44 @@ pub type Plan {
     and keeps_place(@planned.wagon, @entered.wagon)
   claim identical(@planned.deck, @entered.deck)
   claim @peaks.are_within(@limits)
-  claim every phase in @planned.phases() {
-    every index in 0..=intervals_per_phase {
-      is_bounded(
-        sample(phase, index, intervals_per_phase),
-        @planned.deck,
-        as_reading(@limits.speed),
-        as_reading(@limits.acceleration),
-      )
-    }
-  }
+  claim is_within(@planned, @limits)
+  // Nor do the printed speeds break a limit. Without a stretch, they're exactly the planned ones.
+  claim identical(@printed.exact, @planned)
+  claim if @planned.is_stretched() { is_rounded_within(@printed, @limits) }
 
-pub data OverLimit { peaks: Peaks }
+pub fn Plan.stretches(self) -> Stretches {
+  Stretches { revolve: @planned.revolve.stretch, wagon: @planned.wagon.stretch }
+}
 
 // Rounding a speed either way can take a corner over a limit, so the rounded move is checked too.
 // Its speeds get the fewest figures that keep it within them.
 fn round_within(planned: Move, limits: Limits) -> RoundedMove {
+  claim if succeeds { identical(result.exact, planned) }
+  claim if succeeds and planned.is_stretched() { is_rounded_within(result, limits) }
+
   var figures = fewest_figures
   loop {
     rounded = RoundedMove(planned, figures)
     if not planned.is_stretched() { return rounded }  // The entered speeds are printed exactly.
 
-    peaks = find_peaks(rounded.phases(), planned.deck, intervals_per_phase)
-    if peaks.are_within(limits) { return rounded }
-    if figures == most_figures { fail OverLimit { peaks } }
-    figures += 1
+    _ = check_phases(rounded.phases(), planned.deck, limits) catch over {
+      if figures == most_figures { fail over }
+      figures += 1
+      continue
+    }
+
+    return rounded
   }
 }
 
 pub fn Plan.new(entered: Move, stretches: Stretches, limits: Limits) -> Plan {
   claim if succeeds {
-    identical(result.entered, entered) and result.limits == limits
+    identical(result.entered, entered)
+      and result.limits == limits
+      and result.stretches() == stretches
   }
 
   planned = stretch_move(entered, stretches)
-  peaks = peaks_of(planned)
-  if not peaks.are_within(limits) { fail OverLimit { peaks } }
+  peaks = check_phases(planned.phases(), planned.deck, limits)
   Plan { entered, planned, printed: round_within(planned, limits), limits, peaks }
 }

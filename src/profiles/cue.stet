@@ -181,6 +181,7 @@ pub spec fn is_resting(state: DriveState, position: F64) -> Bool {
 
 // The state is that of the step that contains the time, or else is at rest at one end of the cue.
 pub spec fn follows_steps(state: DriveState, cue: Cue, time: Ticks) -> Bool {
+  opaque
   if cue.find(time) is some(index) { return is_on_ramp(state, cue.step(index).ramp(), time) }
   if time < cue.start() { return is_resting(state, units(cue.start_position())) }
   is_resting(state, units(cue.end_position()))

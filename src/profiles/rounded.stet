@@ -58,6 +58,7 @@ pub type RoundedCue {
 
 // The step reaches its rounded speed, and covers its mean speed for its time.
 spec fn runs_step(speeds: [RoundedSpeed], positions: [F64], i: Int, step: Step) -> Bool {
+  opaque
   0 <= i
     and i + 1 < speeds.size
     and i + 1 < positions.size
@@ -109,6 +110,7 @@ pub fn RoundedCue.ramp(self, index: Size) -> Ramp {
 
 // The state is that of the step that contains the time, or else is at rest at one end of the cue.
 pub spec fn follows_rounded_steps(state: DriveState, cue: RoundedCue, time: Ticks) -> Bool {
+  opaque
   if cue.exact.find(time) is some(index) { return is_on_ramp(state, cue.ramp(index), time) }
   if time < cue.exact.start() { return is_resting(state, cue.positions[0]) }
   is_resting(state, cue.positions[cue.positions.size - 1])
