@@ -51,6 +51,22 @@ pub spec fn is_bounded(pose: Pose, deck: Deck, speed: F64, acceleration: F64) ->
   }
 }
 
+proof fn higher_bounds_hold(
+  pose: Pose,
+  deck: Deck,
+  speed: F64,
+  acceleration: F64,
+  faster: F64,
+  harsher: F64,
+) {
+  about is_bounded(pose, deck, speed, acceleration), is_bounded(pose, deck, faster, harsher)
+  claim if is_bounded(pose, deck, speed, acceleration)
+      and speed <= faster
+      and acceleration <= harsher {
+    is_bounded(pose, deck, faster, harsher)
+  }
+}
+
 // No corner, in any sample of this phase, is over either limit.
 pub spec fn is_phase_within(phase: Phase, deck: Deck, limits: Limits) -> Bool {
   opaque
@@ -72,6 +88,10 @@ pub proof fn identical_phases_agree(a: Phase, b: Phase, deck: Deck, limits: Limi
 
 pub spec fn samples_are_within(phases: [Phase], deck: Deck, limits: Limits) -> Bool {
   every phase in phases { is_phase_within(phase, deck, limits) }
+}
+
+spec fn Peaks.cover(self, pose: Pose, deck: Deck) -> Bool {
+  is_bounded(pose, deck, @speed.reading, @acceleration.reading)
 }
 
 // Any vector whose squared length is under this reads no more than the peak. The proof of that
@@ -108,7 +128,26 @@ fn Peaks.are_well_above(self, pose: Pose, deck: Deck) -> Bool {
   })
 }
 
+// The peak is the reading of the corner that it names, in this sample.
+spec fn is_speed_in(peak: Peak, pose: Pose, deck: Deck) -> Bool {
+  opaque
+  peak.reading == reading(pose.corner(deck, peak.corner).velocity)
+}
+
+spec fn is_acceleration_in(peak: Peak, pose: Pose, deck: Deck) -> Bool {
+  opaque
+  peak.reading == reading(pose.corner(deck, peak.corner).acceleration)
+}
+
+spec fn is_time_of(peak: Peak, phase: Phase, index: Int, intervals: Intervals) -> Bool {
+  opaque
+  peak.time == phase.start + (phase.end - phase.start) * index / intervals
+}
+
 fn Peaks.include(edit self, phase: Phase, time: Ticks, pose: Pose, deck: Deck) {
+  claim identical(@speed, old @speed) or @speed.time == time and is_speed_in(@speed, pose, deck)
+  claim identical(@acceleration, old @acceleration)
+    or @acceleration.time == time and is_acceleration_in(@acceleration, pose, deck)
   claim @speed.reading >= old @speed.reading and @acceleration.reading >= old @acceleration.reading
   claim is_bounded(pose, deck, @speed.reading, @acceleration.reading)
 
@@ -128,6 +167,29 @@ fn Peaks.include(edit self, phase: Phase, time: Ticks, pose: Pose, deck: Deck) {
   }
 }
 
+spec fn is_sampled_speed(peak: Peak, phases: [Phase], deck: Deck, intervals: Intervals) -> Bool {
+  peak.reading == 0.0 or any phase in phases {
+    any index in 0..=intervals {
+      is_time_of(peak, phase, index, intervals)
+        and is_speed_in(peak, sample(phase, index, intervals), deck)
+    }
+  }
+}
+
+spec fn is_sampled_acceleration(
+  peak: Peak,
+  phases: [Phase],
+  deck: Deck,
+  intervals: Intervals,
+) -> Bool {
+  peak.reading == 0.0 or any phase in phases {
+    any index in 0..=intervals {
+      is_time_of(peak, phase, index, intervals)
+        and is_acceleration_in(peak, sample(phase, index, intervals), deck)
+    }
+  }
+}
+
 pub fn find_peaks(phases: [Phase], deck: Deck, intervals: Intervals) -> Peaks {
   require phases.size > 0
   claim every phase in phases {
@@ -141,12 +203,31 @@ pub fn find_peaks(phases: [Phase], deck: Deck, intervals: Intervals) -> Peaks {
     }
   }
 
+  // Nor is a peak overstated: it's that of a sample, at the time and the corner that it names.
+  claim is_sampled_speed(result.speed, phases, deck, intervals)
+  claim is_sampled_acceleration(result.acceleration, phases, deck, intervals)
+
   first = phases[0]
   position = first.pose_after(0.0).corner(deck, :front_left).position
   at_rest = Peak { reading: 0.0, phase: first, time: first.start, corner: :front_left, position }
   var peaks = Peaks { speed: at_rest, acceleration: at_rest }
-  for phase in phases {
+  for at, phase in phases {
+    invariant every done in phases[..at] {
+      every index in 0..=intervals { peaks.cover(sample(done, index, intervals), deck) }
+    }
+
+    invariant is_sampled_speed(peaks.speed, phases, deck, intervals)
+    invariant is_sampled_acceleration(peaks.acceleration, phases, deck, intervals)
+
     for index in 0..intervals + 1 {
+      invariant every done in phases[..at] {
+        every i in 0..=intervals { peaks.cover(sample(done, i, intervals), deck) }
+      }
+
+      invariant every i in 0..index { peaks.cover(sample(phase, i, intervals), deck) }
+      invariant is_sampled_speed(peaks.speed, phases, deck, intervals)
+      invariant is_sampled_acceleration(peaks.acceleration, phases, deck, intervals)
+
       pose = sample(phase, index, intervals)
       if peaks.are_well_above(pose, deck) { continue }
 
