@@ -39,15 +39,20 @@ pub fn Peaks.are_within(self, limits: Limits) -> Bool {
 // Sample 0 is at the phase's start and the last is at its end, so where the acceleration jumps
 // between two phases, both of its values are seen.
 pub fn sample(phase: Phase, index: Int, intervals: Intervals) -> Pose {
+  claim never panics
+
   phase.pose_after(seconds(phase.end - phase.start) * (F64(index) / F64(intervals)))
 }
+
+// What `reading` should give. Unlike that, it has a value for a NaN, which is under no bound.
+spec fn billionths(vector: Vector) -> F64 { (vector.length() * 1e9).round() }
 
 // No corner in this pose reads above this speed or this acceleration.
 pub spec fn is_bounded(pose: Pose, deck: Deck, speed: F64, acceleration: F64) -> Bool {
   opaque
   every corner: Corner {
-    reading(pose.corner(deck, corner).velocity) <= speed
-      and reading(pose.corner(deck, corner).acceleration) <= acceleration
+    billionths(pose.corner(deck, corner).velocity) <= speed
+      and billionths(pose.corner(deck, corner).acceleration) <= acceleration
   }
 }
 
@@ -101,7 +106,7 @@ fn safe_square(peak: Reading) -> F64 {
 }
 
 proof fn under_safe_square(vector: Vector, peak: Reading) {
-  claim if vector.squared_length() < safe_square(peak) { reading(vector) <= peak }
+  claim if vector.squared_length() < safe_square(peak) { billionths(vector) <= peak }
 }
 
 // Most samples are far below the peaks so far. This tells so without the cost of readings.
@@ -111,9 +116,11 @@ fn Peaks.are_well_above(self, pose: Pose, deck: Deck) -> Bool {
   }
 
   prove every vector: Vector {
-    (if vector.squared_length() < safe_square(@speed.reading) { reading(vector) <= @speed.reading })
+    (if vector.squared_length() < safe_square(@speed.reading) {
+      billionths(vector) <= @speed.reading
+    })
       and (if vector.squared_length() < safe_square(@acceleration.reading) {
-        reading(vector) <= @acceleration.reading
+        billionths(vector) <= @acceleration.reading
       })
   } by {
     under_safe_square(vector, @speed.reading)
@@ -131,12 +138,12 @@ fn Peaks.are_well_above(self, pose: Pose, deck: Deck) -> Bool {
 // The peak is the reading of the corner that it names, in this sample.
 spec fn is_speed_in(peak: Peak, pose: Pose, deck: Deck) -> Bool {
   opaque
-  peak.reading == reading(pose.corner(deck, peak.corner).velocity)
+  peak.reading == billionths(pose.corner(deck, peak.corner).velocity)
 }
 
 spec fn is_acceleration_in(peak: Peak, pose: Pose, deck: Deck) -> Bool {
   opaque
-  peak.reading == reading(pose.corner(deck, peak.corner).acceleration)
+  peak.reading == billionths(pose.corner(deck, peak.corner).acceleration)
 }
 
 spec fn is_time_of(peak: Peak, phase: Phase, index: Int, intervals: Intervals) -> Bool {
@@ -239,18 +246,89 @@ pub fn find_peaks(phases: [Phase], deck: Deck, intervals: Intervals) -> Peaks {
   peaks
 }
 
-pub data OverLimit { peaks: Peaks }
-
-// The full check. It returns the peaks if they're within the limits.
-pub fn check_phases(phases: [Phase], deck: Deck, limits: Limits) -> Peaks {
-  require phases.size > 0
-  claim if succeeds {
-    result.are_within(limits) and samples_are_within(phases, deck, limits)
+// Peaks are readings of samples, so they're within any limits that all of those samples are within.
+proof fn peaks_are_no_higher(
+  peaks: Peaks,
+  phases: [Phase],
+  deck: Deck,
+  intervals: Intervals,
+  limits: Limits,
+) {
+  require is_sampled_speed(peaks.speed, phases, deck, intervals)
+  require is_sampled_acceleration(peaks.acceleration, phases, deck, intervals)
+  require every phase in phases {
+    every index in 0..=intervals {
+      is_bounded(
+        sample(phase, index, intervals),
+        deck,
+        as_reading(limits.speed),
+        as_reading(limits.acceleration),
+      )
+    }
   }
 
+  claim peaks.are_within(limits)
+}
+
+pub data Verdict { peaks: Peaks, is_within: Bool }
+
+// Takes just three of the full check's samples in each phase, so it's over a limit only if that is.
+pub fn check_roughly(phases: [Phase], deck: Deck, limits: Limits) -> Verdict {
+  require phases.size > 0
+  claim if samples_are_within(phases, deck, limits) { result.is_within }
+
+  prove every phase in phases {
+    every index in 0..=2 {
+      if is_phase_within(phase, deck, limits) {
+        is_bounded(
+          sample(phase, index, 2),
+          deck,
+          as_reading(limits.speed),
+          as_reading(limits.acceleration),
+        )
+      }
+    }
+  } by {
+    rough_sample_is_checked(phase, index, deck, limits)
+  }
+
+  peaks = find_peaks(phases, deck, intervals: 2)
+  prove if samples_are_within(phases, deck, limits) { peaks.are_within(limits) } by {
+    peaks_are_no_higher(peaks, phases, deck, 2, limits)
+  }
+
+  Verdict { peaks, is_within: peaks.are_within(limits) }
+}
+
+proof fn rough_sample_is_checked(phase: Phase, index: Int, deck: Deck, limits: Limits) {
+  require 0 <= index <= 2
+  claim if is_phase_within(phase, deck, limits) {
+    is_bounded(
+      sample(phase, index, 2),
+      deck,
+      as_reading(limits.speed),
+      as_reading(limits.acceleration),
+    )
+  }
+
+  prove identical(sample(phase, 0, 2), sample(phase, 0, intervals_per_phase))
+  prove identical(sample(phase, 1, 2), sample(phase, 500, intervals_per_phase))
+  prove identical(sample(phase, 2, 2), sample(phase, 1000, intervals_per_phase))
+}
+
+// The full check.
+pub fn check_phases(phases: [Phase], deck: Deck, limits: Limits) -> Verdict {
+  require phases.size > 0
+  claim result.is_within == result.peaks.are_within(limits)
+  claim if result.is_within { samples_are_within(phases, deck, limits) }
+  claim if samples_are_within(phases, deck, limits) { result.is_within }
+
   peaks = find_peaks(phases, deck, intervals_per_phase)
-  if not peaks.are_within(limits) { fail OverLimit { peaks } }
-  peaks
+  prove if samples_are_within(phases, deck, limits) { peaks.are_within(limits) } by {
+    peaks_are_no_higher(peaks, phases, deck, intervals_per_phase, limits)
+  }
+
+  Verdict { peaks, is_within: peaks.are_within(limits) }
 }
 
 // Checks a single moment of the move.

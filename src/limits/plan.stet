@@ -5,7 +5,9 @@ import motion/move { Move }
 import motion/rounded_move { RoundedMove }
 import profiles/cue { Cue, Stretch, unstretched }
 import profiles/rounded { fewest_figures, most_figures }
-import ./peaks { Limits, Peaks, check_phases, find_peaks, intervals_per_phase, samples_are_within }
+import ./peaks {
+  Limits, Peaks, Verdict, check_phases, find_peaks, intervals_per_phase, samples_are_within,
+}
 
 pub data Stretches { revolve: Stretch = unstretched, wagon: Stretch = unstretched }
 
@@ -27,6 +29,7 @@ spec fn keeps_place(planned: Cue, entered: Cue) -> Bool {
 }
 
 pub spec fn is_within(move: Move, limits: Limits) -> Bool {
+  opaque
   samples_are_within(move.phases(), move.deck, limits)
 }
 
@@ -54,9 +57,12 @@ pub fn Plan.stretches(self) -> Stretches {
   Stretches { revolve: @planned.revolve.stretch, wagon: @planned.wagon.stretch }
 }
 
+pub data OverLimit { peaks: Peaks }
+
 // Rounding a speed either way can take a corner over a limit, so the rounded move is checked too.
 // Its speeds get the fewest figures that keep it within them.
 fn round_within(planned: Move, limits: Limits) -> RoundedMove {
+  claim if not planned.is_stretched() { succeeds }
   claim if succeeds { identical(result.exact, planned) }
   claim if succeeds and planned.is_stretched() { is_rounded_within(result, limits) }
 
@@ -65,17 +71,18 @@ fn round_within(planned: Move, limits: Limits) -> RoundedMove {
     rounded = RoundedMove(planned, figures)
     if not planned.is_stretched() { return rounded }  // The entered speeds are printed exactly.
 
-    _ = check_phases(rounded.phases(), planned.deck, limits) catch over {
-      if figures == most_figures { fail over }
-      figures += 1
-      continue
-    }
-
-    return rounded
+    verdict = check_phases(rounded.phases(), planned.deck, limits)
+    if verdict.is_within { return rounded }
+    if figures == most_figures { fail OverLimit { peaks: verdict.peaks } }
+    figures += 1
   }
 }
 
 pub fn Plan.new(entered: Move, stretches: Stretches, limits: Limits) -> Plan {
+  claim if stretches == Stretches {} and is_within(stretch_move(entered, stretches), limits) {
+    succeeds
+  }
+
   claim if succeeds {
     identical(result.entered, entered)
       and result.limits == limits
@@ -83,6 +90,14 @@ pub fn Plan.new(entered: Move, stretches: Stretches, limits: Limits) -> Plan {
   }
 
   planned = stretch_move(entered, stretches)
-  peaks = check_phases(planned.phases(), planned.deck, limits)
+  phases = planned.phases()
+  prove identical(planned, stretch_move(entered, stretches))
+  prove identical(phases, stretch_move(entered, stretches).phases())
+  prove if is_within(stretch_move(entered, stretches), limits) {
+    samples_are_within(phases, planned.deck, limits)
+  }
+
+  Verdict { peaks, is_within: passed } = check_phases(phases, planned.deck, limits)
+  if not passed { fail OverLimit { peaks } }
   Plan { entered, planned, printed: round_within(planned, limits), limits, peaks }
 }

@@ -1,6 +1,5 @@
 import motion/move { Deck }
 import motion/samples { cue_of, standing_at }
-import ./peaks { OverLimit }
 
 test "a plan is made only if its stretches bring the move within both limits" {
   wagon = cue_of(500, 0, [(1000, 1000), (1000, 0)])

@@ -6,8 +6,8 @@ pub module
 
 import motion/move { Drive, Move }
 import profiles/cue { Stretch, Ticks, unstretched }
-import ./peaks { Limits, Peak, Peaks, as_reading, find_peaks, is_within_at }
-import ./plan { Plan, Stretches, stretch_move }
+import ./peaks { Limits, Peak, Peaks, as_reading, check_roughly, is_within_at }
+import ./plan { Plan, Stretches, is_within, stretch_move }
 
 // Stretches have three significant figures: 100%, 101% … 999%, 1000%, 1010% and so on.
 fn next_stretch(stretch: Stretch) -> Stretch? {
@@ -68,14 +68,22 @@ fn Suspects.learn(edit self, move: Move, peaks: Peaks, limits: Limits) {
 
 // Tries the cheap ways to reject a candidate before the full check.
 fn attempt(entered: Move, stretches: Stretches, limits: Limits, edit suspects: Suspects) -> Plan? {
-  claim if result is some(plan) { identical(plan.entered, entered) and plan.limits == limits }
+  claim if result is some(plan) {
+    identical(plan.entered, entered) and plan.limits == limits and plan.stretches() == stretches
+  }
+
+  claim if old suspects.recent.is_empty()
+      and stretches == Stretches {}
+      and is_within(stretch_move(entered, stretches), limits) {
+    result is not none
+  }
 
   move = stretch_move(entered, stretches)
   if suspects.convict(move, limits) { return none }
 
-  rough = find_peaks(move.phases(), move.deck, intervals: 2)
-  if not rough.are_within(limits) {
-    suspects.learn(move, rough, limits)
+  rough = check_roughly(move.phases(), move.deck, limits)
+  if not rough.is_within {
+    suspects.learn(move, rough.peaks, limits)
     return none
   }
 
@@ -85,13 +93,33 @@ fn attempt(entered: Move, stretches: Stretches, limits: Limits, edit suspects: S
   }
 }
 
+spec fn is_allowed(stretches: Stretches, stretchable: [Drive]) -> Bool {
+  (stretches.revolve == unstretched or stretchable.has(:revolve))
+    and (stretches.wagon == unstretched or stretchable.has(:wagon))
+}
+
 // Returns none if no stretch of the `stretchable` cues is enough.
 pub fn least_stretch(entered: Move, limits: Limits, stretchable: [Drive]) -> Plan? {
   claim if result is some(plan) { identical(plan.entered, entered) and plan.limits == limits }
 
+  // A cue that mayn't be stretched isn't.
+  claim if result is some(plan) { is_allowed(plan.stretches(), stretchable) }
+
+  // Nor is a move that's within the limits as it is.
+  claim if is_within(stretch_move(entered, Stretches {}), limits) {
+    result is some(plan) and not plan.planned.is_stretched()
+  }
+
   var queue = Heap<Candidate>(), suspects = Suspects {}
   queue.push(candidate(entered, Stretches {}), comes_before)
   while queue.pop(comes_before) is some(next) {
+    invariant every waiting in queue.items() { is_allowed(waiting.stretches, stretchable) }
+    invariant if is_within(stretch_move(entered, Stretches {}), limits) {
+      suspects.recent.is_empty()
+        and queue.items().size == 1
+        and queue.items()[0].stretches == Stretches {}
+    }
+
     stretches = next.stretches
     if attempt(entered, stretches, limits, edit suspects) is some(plan) { return plan }
 

@@ -1,5 +1,6 @@
 import motion/move { Deck }
 import motion/samples { Sketch, cue_of, move_of, standing_at }
+import ./peaks { find_peaks }
 import ./plan { peaks_of }
 
 const deck = Deck { length: 2.0, width: 1.0 }

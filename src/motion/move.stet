@@ -53,6 +53,7 @@ pub fn Move.end(self) -> Ticks {
 // A span in which neither drive changes step, so that the motion is smooth. The drives' states are
 // those at its start.
 pub data Phase { start: Ticks, end: Ticks, revolve: DriveState, wagon: DriveState }
+  where 0 <= start < end
 
 // The phase starts from the states that the cues' steps give, and those steps last to its end.
 pub spec fn is_phase_of(phase: Phase, move: Move) -> Bool {
@@ -86,6 +87,8 @@ pub fn Move.phases(self) -> List<Phase> {
   var phases = List<Phase>(), time = @start()
   while time < @end() {
     invariant time == (phases.last()?.end else @start())
+    invariant time <= @end() and if phases.size > 0 { phases[0].start == @start() }
+    invariant every i in 1..phases.size { phases[i].start == phases[i - 1].end }
     invariant every phase in phases { is_phase_of(phase, self) }
 
     phase = @phase_from(time)
