@@ -331,12 +331,36 @@ pub fn check_phases(phases: [Phase], deck: Deck, limits: Limits) -> Verdict {
   Verdict { peaks, is_within: peaks.are_within(limits) }
 }
 
+proof fn identical_poses_agree(a: Pose, b: Pose, deck: Deck, speed: F64, acceleration: F64) {
+  require identical(a, b)
+  claim is_bounded(a, deck, speed, acceleration) == is_bounded(b, deck, speed, acceleration)
+}
+
 // Checks a single moment of the move.
 pub fn is_within_at(move: Move, time: Ticks, limits: Limits) -> Bool {
+  // It only ever refuses a candidate, so what matters is that it doesn't refuse a good one.
+  claim if is_bounded(
+    move.phase_from(time).pose_after(0.0),
+    move.deck,
+    as_reading(limits.speed),
+    as_reading(limits.acceleration),
+  ) {
+    result
+  }
+
   pose = move.phase_from(time).pose_after(0.0)
-  Corner.all.all(corner => {
+  proof identical_poses_agree(
+    pose,
+    move.phase_from(time).pose_after(0.0),
+    move.deck,
+    as_reading(limits.speed),
+    as_reading(limits.acceleration),
+  )
+  for corner in Corner.all {
     motion = pose.corner(move.deck, corner)
-    reading(motion.velocity) <= as_reading(limits.speed)
-      and reading(motion.acceleration) <= as_reading(limits.acceleration)
-  })
+    if reading(motion.velocity) > as_reading(limits.speed) { return false }
+    if reading(motion.acceleration) > as_reading(limits.acceleration) { return false }
+  }
+
+  true
 }

@@ -10,15 +10,47 @@ import ./peaks { Limits, Peak, Peaks, as_reading, check_roughly, is_within_at }
 import ./plan { Plan, Stretches, is_within, stretch_move }
 
 // Stretches have three significant figures: 100%, 101% … 999%, 1000%, 1010% and so on.
+pub spec fn has_three_figures(stretch: Int) -> Bool {
+  opaque
+  stretch < 1000
+    or stretch < 10_000 and stretch % 10 == 0
+    or stretch < 100_000 and stretch % 100 == 0
+    or stretch < 1_000_000 and stretch % 1000 == 0
+    or stretch < 10_000_000 and stretch % 10_000 == 0
+    or stretch < 100_000_000 and stretch % 100_000 == 0
+    or stretch % 1_000_000 == 0
+}
+
 fn next_stretch(stretch: Stretch) -> Stretch? {
+  proved require has_three_figures(stretch)
+  claim if result is some(next) { stretch < next and has_three_figures(next) }
+  claim every other: Stretch {
+    if stretch < other and has_three_figures(other) { result is some(next) and next <= other }
+  }
+
   var step = 1
-  while stretch / step >= 1000 { step *= 10 }
+  while stretch / step >= 1000 {
+    invariant step is 1 | 10 | 100 | 1000 | 10_000 | 100_000 | 1_000_000 | 10_000_000
+    invariant step == 1 or stretch >= 100 * step
+
+    step *= 10
+  }
+
   Stretch.of(stretch + step)
 }
 
 data Candidate { added: Ticks, stretches: Stretches }
 
+// The time that these stretches add to the two cues together.
+pub spec fn added_time(move: Move, stretches: Stretches) -> Int {
+  opaque
+  move.revolve.profile.length * (stretches.revolve - 100)
+    + move.wagon.profile.length * (stretches.wagon - 100)
+}
+
 fn candidate(move: Move, stretches: Stretches) -> Candidate {
+  claim result.stretches == stretches and result.added == added_time(move, stretches)
+
   added = move.revolve.profile.length * (stretches.revolve - unstretched)
     + move.wagon.profile.length * (stretches.wagon - unstretched)
   Candidate { added, stretches }
@@ -31,9 +63,11 @@ fn comes_before(a: Candidate, b: Candidate) -> Bool {
 
 // A point in one cue at which an earlier candidate broke a limit. The next one very likely breaks
 // it there too, and one sample is then enough to reject it.
-data Suspect { drive: Drive, elapsed: Ticks, length: Ticks }
+data Suspect { drive: Drive, elapsed: Ticks, length: Ticks } where 0 <= elapsed < length
 
 fn Suspect.time_in(self, move: Move) -> Ticks {
+  claim move.start() <= result < move.end()
+
   cue = move.cue(@drive)
   cue.start() + Int(i128(@elapsed) * cue.length() / @length)
 }
@@ -42,7 +76,15 @@ fn Suspect.time_in(self, move: Move) -> Ticks {
 type Suspects { recent: List<Suspect> = [] }
 const suspects_kept = 32
 
+// No corner is over a limit at any tick of the move, whether or not the full check samples it.
+pub spec fn is_always_within(move: Move, limits: Limits) -> Bool {
+  opaque
+  every time in move.start()..move.end() { is_within_at(move, time, limits) }
+}
+
 fn Suspects.convict(edit self, move: Move, limits: Limits) -> Bool {
+  claim if is_always_within(move, limits) { not result }
+
   found = @recent.find_where(suspect => not is_within_at(move, suspect.time_in(move), limits))
     else return false
   @recent.insert(0, @recent.remove(found))
@@ -66,6 +108,13 @@ fn Suspects.learn(edit self, move: Move, peaks: Peaks, limits: Limits) {
   if peaks.acceleration.reading > as_reading(limits.acceleration) { @add(move, peaks.acceleration) }
 }
 
+// These stretches give a plan, and one that's within the limits between its samples too.
+pub spec fn would_do(entered: Move, stretches: Stretches, limits: Limits) -> Bool {
+  opaque
+  Plan.new(entered, stretches, limits) returns _
+    and is_always_within(stretch_move(entered, stretches), limits)
+}
+
 // Tries the cheap ways to reject a candidate before the full check.
 fn attempt(entered: Move, stretches: Stretches, limits: Limits, edit suspects: Suspects) -> Plan? {
   claim if result is some(plan) {
@@ -77,6 +126,8 @@ fn attempt(entered: Move, stretches: Stretches, limits: Limits, edit suspects: S
       and is_within(stretch_move(entered, stretches), limits) {
     result is not none
   }
+
+  claim if would_do(entered, stretches, limits) { result is not none }
 
   move = stretch_move(entered, stretches)
   if suspects.convict(move, limits) { return none }
@@ -96,6 +147,39 @@ fn attempt(entered: Move, stretches: Stretches, limits: Limits, edit suspects: S
 spec fn is_allowed(stretches: Stretches, stretchable: [Drive]) -> Bool {
   (stretches.revolve == unstretched or stretchable.has(:revolve))
     and (stretches.wagon == unstretched or stretchable.has(:wagon))
+    and has_three_figures(stretches.revolve)
+    and has_three_figures(stretches.wagon)
+}
+
+// `a` adds less time than `b`, or the same time with no more stretch of the revolve.
+spec fn is_no_worse(move: Move, a: Stretches, b: Stretches) -> Bool {
+  added_time(move, a) < added_time(move, b)
+    or added_time(move, a) == added_time(move, b) and a.revolve <= b.revolve
+}
+
+// The search comes to `later` by way of `earlier`.
+spec fn leads_to(earlier: Stretches, later: Stretches) -> Bool {
+  earlier.revolve == later.revolve and earlier.wagon <= later.wagon
+    or earlier.wagon == unstretched and earlier.revolve <= later.revolve
+}
+
+spec fn is_pending(stretches: Stretches, queue: [Candidate]) -> Bool {
+  any waiting in queue { leads_to(waiting.stretches, stretches) }
+}
+
+proof fn later_is_no_better(move: Move, earlier: Stretches, later: Stretches) {
+  about added_time(move, earlier), added_time(move, later)
+  claim if leads_to(earlier, later) { added_time(move, earlier) <= added_time(move, later) }
+}
+
+fn enqueue(edit queue: Heap<Candidate>, move: Move, stretches: Stretches) {
+  claim every other: Stretches {
+    if leads_to(stretches, other) or is_pending(other, (old queue).items()) {
+      is_pending(other, queue.items())
+    }
+  }
+
+  queue.push(candidate(move, stretches), comes_before)
 }
 
 // Returns none if no stretch of the `stretchable` cues is enough.
@@ -110,10 +194,28 @@ pub fn least_stretch(entered: Move, limits: Limits, stretchable: [Drive]) -> Pla
     result is some(plan) and not plan.planned.is_stretched()
   }
 
+  // If any stretches would do, there's a plan, and none of them is better than its own.
+  claim every other: Stretches {
+    if is_allowed(other, stretchable) and would_do(entered, other, limits) {
+      result is some(plan) and is_no_worse(entered, plan.stretches(), other)
+    }
+  }
+
   var queue = Heap<Candidate>(), suspects = Suspects {}
-  queue.push(candidate(entered, Stretches {}), comes_before)
+  enqueue(edit queue, entered, Stretches {})
   while queue.pop(comes_before) is some(next) {
-    invariant every waiting in queue.items() { is_allowed(waiting.stretches, stretchable) }
+    invariant is_heap(queue.items(), comes_before)
+    invariant every waiting in queue.items() {
+      is_allowed(waiting.stretches, stretchable)
+        and waiting.added == added_time(entered, waiting.stretches)
+    }
+
+    invariant every other: Stretches {
+      if is_allowed(other, stretchable) and would_do(entered, other, limits) {
+        is_pending(other, queue.items())
+      }
+    }
+
     invariant if is_within(stretch_move(entered, Stretches {}), limits) {
       suspects.recent.is_empty()
         and queue.items().size == 1
@@ -121,17 +223,36 @@ pub fn least_stretch(entered: Move, limits: Limits, stretchable: [Drive]) -> Pla
     }
 
     stretches = next.stretches
+    prove every other: Stretches {
+      if is_allowed(other, stretchable) and would_do(entered, other, limits) {
+        is_pending(other, queue.items()) or leads_to(stretches, other)
+      }
+    }
+
     if attempt(entered, stretches, limits, edit suspects) is some(plan) { return plan }
+
+    prove every other: Stretches {
+      if is_allowed(other, stretchable) and would_do(entered, other, limits) {
+        is_pending(other, queue.items()) or leads_to(stretches, other) and other != stretches
+      }
+    }
 
     // Each pair is reached just once: by the revolve's stretch first, and then by the wagon's.
     if stretchable.has(:wagon) and next_stretch(stretches.wagon) is some(wagon) {
-      queue.push(candidate(entered, Stretches { ..stretches, wagon }), comes_before)
+      enqueue(edit queue, entered, Stretches { ..stretches, wagon })
+    }
+
+    prove every other: Stretches {
+      if is_allowed(other, stretchable) and would_do(entered, other, limits) {
+        is_pending(other, queue.items())
+          or stretches.wagon == unstretched and stretches.revolve < other.revolve
+      }
     }
 
     if stretchable.has(:revolve)
         and stretches.wagon == unstretched
         and next_stretch(stretches.revolve) is some(revolve) {
-      queue.push(candidate(entered, Stretches { revolve }), comes_before)
+      enqueue(edit queue, entered, Stretches { revolve })
     }
   }
 
