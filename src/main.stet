@@ -5,6 +5,7 @@ import system
 import limits/search
 import motion/move { Drive }
 import printing/report
+import profiles/cue { unstretched }
 import ./sheet
 
 // Checks a wagon's move across a turning revolve against the performers' limits, stretches its cues
@@ -44,6 +45,24 @@ fn print(text: Str) {
 }
 
 fn run(options: Options) -> Exit {
+  // The plan that's printed is for the sheet's move and limits.
+  claim before report.of_plan(plan) {
+    any read_sheet(_) returned entered {
+      identical(plan.entered, entered.move) and plan.limits == entered.limits
+    }
+  }
+
+  // `--only` keeps the other cue unstretched, and takes no other cue out of the search.
+  claim before report.of_plan(plan) {
+    (options.only != :revolve or plan.planned.wagon.stretch == unstretched)
+      and (options.only != :wagon or plan.planned.revolve.stretch == unstretched)
+  }
+
+  claim before search.least_stretch(_, _, stretchable) {
+    (options.only == :revolve or stretchable.has(:wagon))
+      and (options.only == :wagon or stretchable.has(:revolve))
+  }
+
   entered = read_sheet(options.sheet)
   stretchable = Drive.all.filter(drive => options.only is none or options.only == drive)
   plan = search.least_stretch(entered.move, entered.limits, stretchable) else {

@@ -32,6 +32,16 @@ test "--only leaves the other cue alone" with scenarios {
   })
 }
 
+test "--only wagon spares the revolve, though stretching that adds less time" with scenarios {
+  with_tool(() => {
+    sheet = crossing.replace("limit speed 1 m/s", "limit speed 1.22 m/s").replace("0.5 m", "9 m")
+    expect run_command("-", input: sheet).stdout.contains("Stretch the revolve cue to 105%")
+    ran = run_command("- --only wagon", input: sheet)
+    expect ran.exit_code == 0 and ran.stdout.contains("Leave the revolve cue at 15000 ms.")
+    expect ran.stdout.contains("Stretch the wagon cue to 112%")
+  })
+}
+
 test "without a plan, there's no timeline" with scenarios {
   (as_entered, _) = crossing_plan.cut_text("Proposal")
   refusal = "No plan: stretching the wagon cue doesn't bring this move within the limits.\n"

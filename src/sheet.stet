@@ -146,6 +146,9 @@ fn Draft.finished_cue(self, drive: Drive) -> Cue {
 }
 
 pub fn parse(text: Str) -> Sheet {
+  // So a planned cue that's at 100% is the entered one.
+  claim if succeeds { not result.move.is_stretched() }
+
   var draft = Draft {}
   for index, line in text.trim_prefix("\u{feff}").lines() {
     (content, _) = line.cut('#')

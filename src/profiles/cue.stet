@@ -51,6 +51,8 @@ pub type Cue {
 pub type Unfinished = no_steps | still_moving
 
 pub fn Cue.new(start_ms: Ms, origin: Thousandths, take profile: Profile) -> Cue {
+  claim if succeeds { result.stretch == unstretched }
+
   if profile.segments.is_empty() { fail Unfinished.no_steps }
   if profile.final_speed() != 0 { fail Unfinished.still_moving }
   Cue { start_ms, origin, profile: Frozen.of(profile), stretch: unstretched }
