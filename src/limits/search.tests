@@ -1,6 +1,7 @@
+import arrays
 import motion/move { Deck }
 import motion/samples { Sketch, cue_of, move_of, standing_at }
-import ./peaks { find_peaks }
+import ./peaks { Limit, find_peaks }
 import ./plan { peaks_of }
 
 const deck = Deck { length: 2.0, width: 1.0 }
@@ -44,9 +45,84 @@ test "the least stretch is found even though a greater one is over the limit" {
   expect not peaks_of(stretch_move(move, Stretches { wagon: 200 })).are_within(limits)
 }
 
-type Share = Int where 80 <= it <= 105
+test "of two plans that add the same time, the one that stretches the revolve less is offered" {
+  // The cues are as long as each other, and peak together. Slowing either by 1% is enough.
+  revolve = cue_of(0, 0, [(1000, 20_000), (1000, 0)])
+  move = Move { ..dash(), revolve }
+  limits = Limits { speed: 1284, acceleration: 9000 }
+  expect stretches_for(move, limits, [:revolve]) == (101, 100)
+  expect stretches_for(move, limits, [:wagon]) == (100, 101)
+  expect stretches_for(move, limits, each([Drive.revolve, :wagon], [Drive.wagon, :revolve]))
+    == (100, 101)
+}
 
-test "no pair of stretches that adds less time is within the limits" (
+test "it's the time that's added that counts, and not the percentage" {
+  // A long wait after its dash makes each percent of the wagon's cue cost ten times as much.
+  revolve = cue_of(0, 0, [(1000, 20_000), (1000, 0)])
+  move = Move { revolve, wagon: cue_of(0, 0, [(1000, 1000), (1000, 0), (18_000, 0)]), deck }
+  limits = Limits { speed: 1275, acceleration: 9000 }
+  expect stretches_for(move, limits, [:wagon]) == (100, 101)
+  expect stretches_for(move, limits) == (102, 100)
+}
+
+// Every stretch that has three significant figures, in order.
+fn all_stretches() -> List<Int> {
+  var stretches = List<Int>()
+  for zeros in 0..7 {
+    for digits in 100..1000 { stretches.push(digits * 10.pow(zeros)) }
+  }
+
+  stretches + [1_000_000_000]
+}
+
+fn gives_plan(move: Move, stretches: Stretches, limits: Limits) -> Bool {
+  // Most pairs fail at the end of a phase, which is quick to see.
+  stretched = stretch_move(move, stretches)
+  if not find_peaks(stretched.phases(), move.deck, 1).are_within(limits) { return false }
+  _ = Plan(move, stretches, limits) catch _ { return false }
+  true
+}
+
+// Tries every allowed pair that would be better than the search's answer, or all if it has none.
+fn expect_least(move: Move, limits: Limits, stretchable: [Drive]) {
+  revolves = if stretchable.has(:revolve) { all_stretches() } else { [100] }
+  wagons = if stretchable.has(:wagon) { all_stretches() } else { [100] }
+  var best = (Int.max_value(), 0)
+  if least_stretch(move, limits, stretchable) is some(found) {
+    planned = found.planned
+    expect revolves.has(planned.revolve.stretch) and wagons.has(planned.wagon.stretch)
+    best = (planned.revolve.length() + planned.wagon.length(), planned.revolve.stretch)
+  } else {
+    expect stretchable.size < 2  // Slowing both is always enough for these small moves.
+  }
+
+  for revolve in revolves {
+    for wagon in wagons {
+      total = move.revolve.profile.length * revolve + move.wagon.profile.length * wagon
+      if (total, revolve) >= best { break }
+      expect not gives_plan(move, Stretches { revolve, wagon }, limits)
+    }
+  }
+}
+
+// Returns limits that are just above these percentages of the move's peaks.
+fn limits_at(move: Move, speed_share: Int, acceleration_share: Int) -> Limits {
+  peaks = peaks_of(move)
+  Limits {
+    speed: share_of(peaks.speed, speed_share),
+    acceleration: share_of(peaks.acceleration, acceleration_share),
+  }
+}
+
+fn share_of(peak: Peak, percent: Int) -> Limit {
+  ((peak.reading / 1e8 * F64(percent)).to_int() else panic("it's small")) + 1
+}
+
+// The pairs to try grow with the square of the stretch, so two cues get milder limits than one.
+type Share = Int where 50 <= it <= 120
+type AnyShare = Int where 1 <= it <= 120
+
+test "no better pair of stretches is within the limits" (
   revolve: Sketch,
   wagon: Sketch,
   speed_share: Share,
@@ -54,20 +130,37 @@ test "no pair of stretches that adds less time is within the limits" (
 ) {
   set_time_limit(120s)
   move = move_of(revolve, wagon)
-  entered = peaks_of(move)
-  limit = (entered.speed.reading / 1e8 * F64(speed_share)).to_int() else panic("it's small")
-  harshest =
-    (entered.acceleration.reading / 1e8 * F64(acceleration_share)).to_int() else panic("it's small")
-  limits = Limits { speed: limit + 1, acceleration: harshest + 1 }
+  expect_least(move, limits_at(move, speed_share, acceleration_share), Drive.all)
+}
 
-  planned = (least_stretch(move, limits, Drive.all) else panic("no plan")).planned
-  total = planned.revolve.length() + planned.wagon.length()
-  for revolve_stretch in 100..1000 {
-    for wagon_stretch in 100..1000 {
-      other = stretch_move(move, Stretches { revolve: revolve_stretch, wagon: wagon_stretch })
-      if other.revolve.length() + other.wagon.length() >= total { break }
-      expect not find_peaks(other.phases(), other.deck, 1).are_within(limits)
-        or not peaks_of(other).are_within(limits)
-    }
-  }
+test "nor is one when the cues are equally long, so that many pairs tie" (
+  revolve: Sketch,
+  wagon: Sketch,
+  speed_share: Share,
+) {
+  set_time_limit(120s)
+  ramps = arrays.map([0, 1, 2], i => (revolve.ramps[i].0, wagon.ramps[i].1))
+  move = move_of(revolve, Sketch { ..revolve, origin: wagon.origin, ramps })
+  expect_least(move, limits_at(move, speed_share, 120), Drive.all)
+}
+
+test "one cue alone gets the least stretch that's enough, and no plan only if none is" (
+  revolve: Sketch,
+  wagon: Sketch,
+  speed_share: AnyShare,
+  acceleration_share: AnyShare,
+  drive: Drive,
+) {
+  set_time_limit(120s)
+  move = move_of(revolve, wagon)
+  expect_least(move, limits_at(move, speed_share, acceleration_share), [drive])
+}
+
+test "both cues get the least stretch for limits far below their peaks" {
+  set_time_limit(120s)
+  revolve = cue_of(0, 0, [(300, 15_000), (300, 0)])
+  move = Move { revolve, wagon: cue_of(200, -3000, [(20_000, 600), (20_000, 0)]), deck }
+  limits = Limits { speed: 550, acceleration: 20 }
+  expect stretches_for(move, limits) == (2270, 134)
+  expect_least(move, limits, Drive.all)
 }
