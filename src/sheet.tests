@@ -1,3 +1,4 @@
+import random
 import motion/samples { cue_of }
 
 const crossing: Str = embed "../examples/crossing.cues"
@@ -17,6 +18,62 @@ test "reads the example, also as Windows saves it" {
   expect sheet.move.deck == Deck { length: 2.4, width: 1.8 }
   expect sheet.move.revolve == cue_of(0, 0, [(3000, 15_000), (9000, 15_000), (3000, 0)])
   expect sheet.move.wagon == cue_of(2000, -3000, [(2000, 600), (8000, 600), (2000, 0)])
+}
+
+// The proofs start from what's read, so a sheet has to be read exactly.
+type StepMs = Int where 1 <= it <= 250_000_000
+type WrittenStep = ramp(StepMs, Thousandths) | hold(StepMs)
+data WrittenCue { start: Ms, origin: Thousandths, steps: [WrittenStep; 3], stop: StepMs }
+
+fn decimal(thousandths: Int) -> Text {
+  size = thousandths.abs()
+  "{if thousandths < 0 { "-" } else { "" }}{size / 1000}.{(size % 1000).zero_pad(3)}"
+}
+
+// Returns the cue's lines, and the cue that they stand for.
+fn WrittenCue.write(self, name: Str, unit: Str) -> (Text, Cue) {
+  var text = "{name} cue at {@start} ms from {decimal(@origin)} {unit}\n"
+  var ramps = List<(Int, Int)>(), speed = 0
+  for step in @steps {
+    match step {
+      :ramp(ms, to) => {
+        text.add("ramp {ms} ms to {decimal(to)} {unit}/s\n")
+        speed = to
+        ramps.push((ms, speed))
+      }
+      :hold(ms) => {
+        text.add("hold {ms} ms\n")
+        ramps.push((ms, speed))
+      }
+    }
+  }
+
+  ramps.push((@stop, 0))
+  (text + "ramp {@stop} ms to 0 {unit}/s\n", cue_of(@start, @origin, ramps))
+}
+
+test "a sheet reads back as it was written, in any order" (
+  limits: Limits,
+  length: Limit,
+  width: Limit,
+  written_revolve: WrittenCue,
+  written_wagon: WrittenCue,
+  order: u64,
+) {
+  (revolve_text, revolve) = written_revolve.write("revolve", "deg")
+  (wagon_text, wagon) = written_wagon.write("wagon", "m")
+  var parts: List<Text> = [
+    "limit speed {decimal(limits.speed)} m/s\n",
+    "limit acceleration {decimal(limits.acceleration)} m/s2\n",
+    "wagon size {decimal(length)} m long {decimal(width)} m wide\n",
+    revolve_text,
+    wagon_text,
+  ]
+
+  var rng = random.new(order)
+  rng.shuffle(edit parts)
+  deck = Deck { length: F64(length) / 1000.0, width: F64(width) / 1000.0 }
+  expect parse(parts.join("")) == Sheet { move: Move { revolve, wagon, deck }, limits }
 }
 
 test "a wrong unit is refused" {

@@ -177,3 +177,27 @@ test "the printed timeline keeps to limits that the exact plan only just meets" 
   speed = limit_just_above(peaks.speed)
   _ = safe_report(move, Limits { speed, acceleration: limit_just_above(peaks.acceleration) })
 }
+
+// Returns what's said of a dash that peaks at 1 m/s and 0.5 m/s2, with single spaces.
+fn findings(speed: Limit, acceleration: Limit) -> Text {
+  move = Move {
+    revolve: standing_at(0),
+    wagon: cue_of(0, 0, [(2000, 1000), (2000, 0)]),
+    deck: square,
+  }
+
+  as_entered(move, Limits { speed, acceleration }).words().list().join(" ")
+}
+
+test "the worst peak is the greater share of its limit, or the speed in a tie" {
+  expect findings(2000, 999).contains("Worst: acceleration at 0 ms, at the front left corner.")
+  expect findings(each(1999, 2000), 1000)
+    .contains("Worst: speed at 2000 ms, at the front left corner.")
+}
+
+test "a peak that's barely over its limit isn't printed as 100%" {
+  expect findings(1000, 500).starts_with("As entered: within the limits")
+  expect findings(1000, 500).contains("speed (m/s) 1.000 1.000 100%")
+  expect findings(999, 500).starts_with("As entered: OVER THE LIMITS")
+  expect findings(999, 500).contains("speed (m/s) 1.000 0.999 101%")
+}

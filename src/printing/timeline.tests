@@ -51,8 +51,11 @@ test "an operator who keys in the printed times and speeds ends where the entere
       (number(words[4]), number(words[6]))
     }
 
+    // The printed positions are the exact cue's, so the operator stays within the drift of them.
+    expect number(words[words.size - 3]).is_near(position, distance / 20_000.0 + 0.000501)
     position += (speed + target) / 2.0 * ms / 1000.0
     distance += (speed.abs() + target.abs()) / 2.0 * ms / 1000.0
+    expect number(words[words.size - 2]).is_near(position, distance / 20_000.0 + 0.000501)
     clock += ms
     speed = target
   }
