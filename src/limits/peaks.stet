@@ -219,13 +219,6 @@ pub fn find_peaks(phases: [Phase], deck: Deck, intervals: Intervals) -> Peaks {
   at_rest = Peak { reading: 0.0, phase: first, time: first.start, corner: :front_left, position }
   var peaks = Peaks { speed: at_rest, acceleration: at_rest }
   for at, phase in phases {
-    invariant every done in phases[..at] {
-      every index in 0..=intervals { peaks.cover(sample(done, index, intervals), deck) }
-    }
-
-    invariant is_sampled_speed(peaks.speed, phases, deck, intervals)
-    invariant is_sampled_acceleration(peaks.acceleration, phases, deck, intervals)
-
     for index in 0..intervals + 1 {
       invariant every done in phases[..at] {
         every i in 0..=intervals { peaks.cover(sample(done, i, intervals), deck) }

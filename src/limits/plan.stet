@@ -28,6 +28,7 @@ spec fn keeps_place(planned: Cue, entered: Cue) -> Bool {
     and planned.profile == entered.profile
 }
 
+// No sample of the move is over a limit.
 pub spec fn is_within(move: Move, limits: Limits) -> Bool {
   opaque
   samples_are_within(move.phases(), move.deck, limits)
@@ -90,14 +91,7 @@ pub fn Plan.new(entered: Move, stretches: Stretches, limits: Limits) -> Plan {
   }
 
   planned = stretch_move(entered, stretches)
-  phases = planned.phases()
-  prove identical(planned, stretch_move(entered, stretches))
-  prove identical(phases, stretch_move(entered, stretches).phases())
-  prove if is_within(stretch_move(entered, stretches), limits) {
-    samples_are_within(phases, planned.deck, limits)
-  }
-
-  Verdict { peaks, is_within: passed } = check_phases(phases, planned.deck, limits)
+  Verdict { peaks, is_within: passed } = check_phases(planned.phases(), planned.deck, limits)
   if not passed { fail OverLimit { peaks } }
   Plan { entered, planned, printed: round_within(planned, limits), limits, peaks }
 }

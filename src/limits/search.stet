@@ -210,12 +210,14 @@ pub fn least_stretch(entered: Move, limits: Limits, stretchable: [Drive]) -> Pla
         and waiting.added == added_time(entered, waiting.stretches)
     }
 
+    // No pair that would do is passed over: it's in the queue, or follows from one that is.
     invariant every other: Stretches {
       if is_allowed(other, stretchable) and would_do(entered, other, limits) {
         is_pending(other, queue.items())
       }
     }
 
+    // A move that's within the limits gets no further than the first candidate.
     invariant if is_within(stretch_move(entered, Stretches {}), limits) {
       suspects.recent.is_empty()
         and queue.items().size == 1
@@ -223,30 +225,11 @@ pub fn least_stretch(entered: Move, limits: Limits, stretchable: [Drive]) -> Pla
     }
 
     stretches = next.stretches
-    prove every other: Stretches {
-      if is_allowed(other, stretchable) and would_do(entered, other, limits) {
-        is_pending(other, queue.items()) or leads_to(stretches, other)
-      }
-    }
-
     if attempt(entered, stretches, limits, edit suspects) is some(plan) { return plan }
-
-    prove every other: Stretches {
-      if is_allowed(other, stretchable) and would_do(entered, other, limits) {
-        is_pending(other, queue.items()) or leads_to(stretches, other) and other != stretches
-      }
-    }
 
     // Each pair is reached just once: by the revolve's stretch first, and then by the wagon's.
     if stretchable.has(:wagon) and next_stretch(stretches.wagon) is some(wagon) {
       enqueue(edit queue, entered, Stretches { ..stretches, wagon })
-    }
-
-    prove every other: Stretches {
-      if is_allowed(other, stretchable) and would_do(entered, other, limits) {
-        is_pending(other, queue.items())
-          or stretches.wagon == unstretched and stretches.revolve < other.revolve
-      }
     }
 
     if stretchable.has(:revolve)

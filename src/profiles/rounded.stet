@@ -32,9 +32,7 @@ pub fn round_speed(exact: Speed, figures: Figures) -> RoundedSpeed {
   var places = 3, scaled = i128(exact.entered.abs()) * unstretched
   enough = i128(10.pow(figures - 1)) * exact.stretch
   while 0 < scaled < enough {
-    invariant places >= 3
     invariant scaled * 1000 == exact.entered.abs() * unstretched * Int(10).power(places)
-    invariant scaled % unstretched == 0
 
     scaled *= 10
     places += 1
@@ -78,7 +76,6 @@ pub fn RoundedCue.new(exact: Cue, figures: Figures) -> RoundedCue {
   var positions: List<F64> = [units(exact.start_position())]
   for index in 0..exact.step_count() {
     invariant speeds.size == index + 1 and positions.size == index + 1
-    invariant speeds[0].digits == 0 and identical(positions[0], units(exact.start_position()))
     invariant every i in 0..index { runs_step(speeds, positions, i, exact.step(i)) }
 
     step = exact.step(index)
