@@ -5,6 +5,8 @@
 // at most. So a fixed number of samples for each phase is as accurate in a long one as in a short.
 pub module
 
+part proofs/peaks
+
 import motion/floor { Vector }
 import motion/move { Corner, Deck, Move, Phase, Pose }
 import profiles/cue { Ticks, seconds }
@@ -56,22 +58,6 @@ pub spec fn is_bounded(pose: Pose, deck: Deck, speed: F64, acceleration: F64) ->
   }
 }
 
-proof fn higher_bounds_hold(
-  pose: Pose,
-  deck: Deck,
-  speed: F64,
-  acceleration: F64,
-  faster: F64,
-  harsher: F64,
-) {
-  about is_bounded(pose, deck, speed, acceleration), is_bounded(pose, deck, faster, harsher)
-  claim if is_bounded(pose, deck, speed, acceleration)
-      and speed <= faster
-      and acceleration <= harsher {
-    is_bounded(pose, deck, faster, harsher)
-  }
-}
-
 // No corner, in any sample of this phase, is over either limit.
 pub spec fn is_phase_within(phase: Phase, deck: Deck, limits: Limits) -> Bool {
   opaque
@@ -85,28 +71,14 @@ pub spec fn is_phase_within(phase: Phase, deck: Deck, limits: Limits) -> Bool {
   }
 }
 
-// Two calls of `phases()` give identical floats, but the prover is slow to put one for the other.
-pub proof fn identical_phases_agree(a: Phase, b: Phase, deck: Deck, limits: Limits) {
-  about is_phase_within(a, deck, limits), is_phase_within(b, deck, limits)
-  claim if identical(a, b) and is_phase_within(a, deck, limits) { is_phase_within(b, deck, limits) }
-}
-
 pub spec fn samples_are_within(phases: [Phase], deck: Deck, limits: Limits) -> Bool {
   every phase in phases { is_phase_within(phase, deck, limits) }
-}
-
-spec fn Peaks.cover(self, pose: Pose, deck: Deck) -> Bool {
-  is_bounded(pose, deck, @speed.reading, @acceleration.reading)
 }
 
 // Any vector whose squared length is under this reads no more than the peak. The proof of that
 // needs a range, and outside it nothing is under.
 fn safe_square(peak: Reading) -> F64 {
   if 1e3 <= peak <= 1e25 { peak * peak * 0.99e-18 } else { 0.0 }
-}
-
-proof fn under_safe_square(vector: Vector, peak: Reading) {
-  claim if vector.squared_length() < safe_square(peak) { billionths(vector) <= peak }
 }
 
 // Most samples are far below the peaks so far. This tells so without the cost of readings.
@@ -239,30 +211,6 @@ pub fn find_peaks(phases: [Phase], deck: Deck, intervals: Intervals) -> Peaks {
   peaks
 }
 
-// Peaks are readings of samples, so they're within any limits that all of those samples are within.
-proof fn peaks_are_no_higher(
-  peaks: Peaks,
-  phases: [Phase],
-  deck: Deck,
-  intervals: Intervals,
-  limits: Limits,
-) {
-  require is_sampled_speed(peaks.speed, phases, deck, intervals)
-  require is_sampled_acceleration(peaks.acceleration, phases, deck, intervals)
-  require every phase in phases {
-    every index in 0..=intervals {
-      is_bounded(
-        sample(phase, index, intervals),
-        deck,
-        as_reading(limits.speed),
-        as_reading(limits.acceleration),
-      )
-    }
-  }
-
-  claim peaks.are_within(limits)
-}
-
 pub data Verdict { peaks: Peaks, is_within: Bool }
 
 // Takes just three of the full check's samples in each phase, so it's over a limit only if that is.
@@ -293,22 +241,6 @@ pub fn check_roughly(phases: [Phase], deck: Deck, limits: Limits) -> Verdict {
   Verdict { peaks, is_within: peaks.are_within(limits) }
 }
 
-proof fn rough_sample_is_checked(phase: Phase, index: Int, deck: Deck, limits: Limits) {
-  require 0 <= index <= 2
-  claim if is_phase_within(phase, deck, limits) {
-    is_bounded(
-      sample(phase, index, 2),
-      deck,
-      as_reading(limits.speed),
-      as_reading(limits.acceleration),
-    )
-  }
-
-  prove identical(sample(phase, 0, 2), sample(phase, 0, intervals_per_phase))
-  prove identical(sample(phase, 1, 2), sample(phase, 500, intervals_per_phase))
-  prove identical(sample(phase, 2, 2), sample(phase, 1000, intervals_per_phase))
-}
-
 // The full check.
 pub fn check_phases(phases: [Phase], deck: Deck, limits: Limits) -> Verdict {
   require phases.size > 0
@@ -322,11 +254,6 @@ pub fn check_phases(phases: [Phase], deck: Deck, limits: Limits) -> Verdict {
   }
 
   Verdict { peaks, is_within: peaks.are_within(limits) }
-}
-
-proof fn identical_poses_agree(a: Pose, b: Pose, deck: Deck, speed: F64, acceleration: F64) {
-  require identical(a, b)
-  claim is_bounded(a, deck, speed, acceleration) == is_bounded(b, deck, speed, acceleration)
 }
 
 // Checks a single moment of the move.

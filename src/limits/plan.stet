@@ -54,7 +54,7 @@ pub type Plan {
   claim identical(@printed.exact, @planned)
   claim if @planned.is_stretched() { is_rounded_within(@printed, @limits) }
 
-pub fn Plan.stretches(self) -> Stretches {
+pub spec fn Plan.stretches(self) -> Stretches {
   Stretches { revolve: @planned.revolve.stretch, wagon: @planned.wagon.stretch }
 }
 
