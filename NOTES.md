@@ -4,20 +4,26 @@
 - **Does the track turn with the revolve?** "Along the revolve's radius" is taken to mean that it's cut into the revolve, through its centre. The revolve's size isn't entered, so a wagon that runs off its edge isn't noticed.
 - **What is "the least stretching of either cue"?** It's taken to be the least time added to the two cues together, so one may be stretched, or both. `--only` keeps the stretch to one cue.
 - **May a cue begin or end in motion?** It's taken that it may not: a motion that "ends" somewhere is at rest there.
+- **How exactly must the printed speeds reach the end?** A stretched speed seldom has an exact decimal. It's taken that the drives stop on the printed positions, which are exact. Run by its printed speeds alone, a drive may be off by 0.005% of its travel, or 0.009 deg in a half turn.
 
 ## Rules that must always hold
-1. No plan is offered in which a corner of the wagon, at any sampled moment, moves or accelerates faster over the floor than the limits allow.
+1. No plan is offered in which a corner of the wagon, at any sampled moment, moves or accelerates faster over the floor than the limits allow. That goes for the speeds as they're printed, too.
 2. A stretched cue never starts earlier than the one that I entered.
 3. A stretched cue leaves the revolve and the wagon exactly where mine did.
 4. Any time within a cue belongs to exactly one of its segments, and looking it up finds that one.
 5. A cue's segments add up to its length.
 6. My cues are stretched no more than they have to be, and not at all if they're within the limits.
+7. With `--only`, the other cue is never stretched.
 
 ## Other rules
 - From 1000% up, stretches have three significant figures: 1000%, 1010% and so on.
 - Of two plans that add the same time, the one that stretches the revolve less is offered.
 - A hold at rest is part of its cue, and is stretched with it. The timeline calls it a "wait".
 - Stretched times are printed exactly, so they may have hundredths of a millisecond.
+- Printed speeds are rounded to the nearest, a half away from zero, and keep at least three decimals. A timeline has the fewest figures, from five to twelve, that keep it within the limits. If twelve don't, that pair of stretches is passed over.
+- A pair of stretches may also be passed over if it's seen to break a limit between two samples.
+- The "As planned" peaks are those of the exact speeds.
+- The timeline calls a ramp a hold if its two printed speeds are equal.
 - A move that's exactly at a limit is within it. Speeds and accelerations are compared to nine decimals.
 - Peaks and their percentages are printed rounded up. "Worst" is the peak that's the greater share of its limit, or speed in a tie.
 - Of samples that tie for a peak, the earliest is named, and then the front before the rear and the left before the right.
