@@ -1,4 +1,3 @@
-import arrays
 import motion/move { Deck }
 import motion/samples { Sketch, cue_of, move_of, standing_at }
 import ./peaks { Limit, find_peaks }
@@ -139,7 +138,8 @@ test "nor is one when the cues are equally long, so that many pairs tie" (
   speed_share: Share,
 ) {
   set_time_limit(120s)
-  ramps = arrays.map([0, 1, 2], i => (revolve.ramps[i].0, wagon.ramps[i].1))
+  var ramps = revolve.ramps
+  for i in 0..3 { ramps[i].1 = wagon.ramps[i].1 }
   move = move_of(revolve, Sketch { ..revolve, origin: wagon.origin, ramps })
   expect_least(move, limits_at(move, speed_share, 120), Drive.all)
 }
