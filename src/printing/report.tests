@@ -157,6 +157,17 @@ test "a stretch is passed over if no figures keep it within the limits" {
   expect safe_report(move, limits).contains("wagon cue to 301%")
 }
 
+test "ten turns at the printed speeds end where the entered ones did" {
+  revolve = cue_of(0, 0, [(3000, 15_000), (237_000, 15_000), (3000, 0)])
+  move = Move { revolve, wagon: standing_at(4400), deck: square }
+  plan =
+    least_stretch(move, Limits { speed: 1000, acceleration: 500 }, Drive.all) else panic("no plan")
+  expect plan.planned.revolve.stretch == 144
+
+  (run, _) = read_timeline(plan)
+  expect run.position(run.stop).is_near(3600.0, 0.0005)
+}
+
 type Slower = Int where 100 <= it <= 130
 
 fn limit_just_above(peak: Peak) -> Limit {
