@@ -4,7 +4,7 @@ pub module
 import motion/move { Move }
 import motion/rounded_move { RoundedMove }
 import profiles/cue { Cue, Stretch, unstretched }
-import profiles/rounded { fewest_figures, most_figures }
+import profiles/rounded { fewest_figures, is_on_its_marks, most_figures }
 import ./peaks {
   Limits, Peaks, Verdict, check_phases, find_peaks, intervals_per_phase, samples_are_within,
 }
@@ -53,6 +53,8 @@ pub type Plan {
   // Nor do the printed speeds break a limit. Without a stretch, they're exactly the planned ones.
   claim identical(@printed.exact, @planned)
   claim if @planned.is_stretched() { is_rounded_within(@printed, @limits) }
+  // Nor do they leave either drive anywhere else.
+  claim is_on_its_marks(@printed.revolve) and is_on_its_marks(@printed.wagon)
 
 pub spec fn Plan.stretches(self) -> Stretches {
   Stretches { revolve: @planned.revolve.stretch, wagon: @planned.wagon.stretch }

@@ -28,6 +28,9 @@ test "the two cues' steps are merged by time" {
 
 fn number(word: Str) -> F64 { word.to_float() else panic("{word} isn't a number") }
 
+// However far a drive runs, it's never out by more than half of the last printed decimal.
+fn allowed_drift(distance: F64) -> F64 { min(distance / 20_000.0, 0.0005) }
+
 test "an operator who keys in the printed times and speeds ends where the entered cue did" (
   revolve: Sketch,
   wagon: Sketch,
@@ -51,15 +54,15 @@ test "an operator who keys in the printed times and speeds ends where the entere
       (number(words[4]), number(words[6]))
     }
 
-    // The printed positions are the exact cue's, so the operator stays within the drift of them.
-    expect number(words[words.size - 3]).is_near(position, distance / 20_000.0 + 0.000501)
+    // The printed positions are the exact cue's, to the nearest thousandth.
+    expect number(words[words.size - 3]).is_near(position, allowed_drift(distance) + 0.000501)
     position += (speed + target) / 2.0 * ms / 1000.0
     distance += (speed.abs() + target.abs()) / 2.0 * ms / 1000.0
-    expect number(words[words.size - 2]).is_near(position, distance / 20_000.0 + 0.000501)
+    expect number(words[words.size - 2]).is_near(position, allowed_drift(distance) + 0.000501)
     clock += ms
     speed = target
   }
 
   expect has_stopped and speed == 0.0
-  expect (position - units(entered.end_position())).abs() <= distance / 20_000.0 + 1e-9
+  expect (position - units(entered.end_position())).abs() <= allowed_drift(distance) + 1e-9
 }

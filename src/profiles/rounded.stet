@@ -88,6 +88,14 @@ pub fn RoundedCue.new(exact: Cue, figures: Figures) -> RoundedCue {
   RoundedCue { exact, speeds, positions }
 }
 
+// The rounded speeds end every step within half of the last printed decimal of where the exact ones
+// do. A cue that isn't stretched has its exact speeds.
+pub spec fn is_on_its_marks(cue: RoundedCue) -> Bool {
+  cue.exact.stretch == unstretched or every i in 0..cue.exact.step_count() {
+    (cue.positions[i + 1] - units(cue.exact.step(i).to_position)).abs() <= 0.0005
+  }
+}
+
 pub fn RoundedCue.ramp(self, index: Size) -> Ramp {
   require index < @exact.step_count()
   claim result.start == @exact.step(index).start and result.end == @exact.step(index).end
