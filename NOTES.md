@@ -4,12 +4,12 @@
 - **Does the track turn with the revolve?** "Along the revolve's radius" is taken to mean that it's cut into the revolve, through its centre. The revolve's size isn't entered, so a wagon that runs off its edge isn't noticed.
 - **What is "the least stretching of either cue"?** It's taken to be the least time added to the two cues together, so one may be stretched, or both. `--only` keeps the stretch to one cue.
 - **May a cue begin or end in motion?** It's taken that it may not: a motion that "ends" somewhere is at rest there.
-- **How exactly must the printed speeds reach the end?** A stretched speed seldom has an exact decimal. It's taken that the drives stop on the printed positions, which are exact. Run by its printed speeds alone, a drive may be off by 0.005% of its travel, or 0.009 deg in a half turn.
+- **How exactly must the printed speeds reach the end?** A stretched speed seldom has an exact decimal. It's taken that half of a printed position's last decimal is near enough: 0.0005 deg, or 0.5 mm. That often takes six to eight figures, and a drive that accepts fewer has to stop on the printed positions.
 
 ## Rules that must always hold
 1. No plan is offered in which a corner of the wagon, at any sampled moment, moves or accelerates faster over the floor than the limits allow. That goes for the speeds as they're printed, too.
 2. A stretched cue never starts earlier than the one that I entered.
-3. A stretched cue leaves the revolve and the wagon exactly where mine did.
+3. A stretched cue leaves the revolve and the wagon exactly where mine did. The speeds as they're printed do so to within 0.0005 deg and 0.5 mm.
 4. Any time within a cue belongs to exactly one of its segments, and looking it up finds that one.
 5. A cue's segments add up to its length.
 6. My cues are stretched no more than they have to be, and not at all if they're within the limits.
@@ -20,7 +20,7 @@
 - Of two plans that add the same time, the one that stretches the revolve less is offered.
 - A hold at rest is part of its cue, and is stretched with it. The timeline calls it a "wait".
 - Stretched times are printed exactly, so they may have hundredths of a millisecond.
-- Printed speeds are rounded to the nearest, a half away from zero, and keep at least three decimals. A timeline has the fewest figures, from five to twelve, that keep it within the limits. If twelve don't, that pair of stretches is passed over.
+- Printed speeds are rounded to the nearest, a half away from zero, and keep at least three decimals. A timeline has the fewest figures, from five to twelve, that keep it within the limits and on its positions. If none do, that pair of stretches is passed over. Twelve keep it on its positions for 100,000,000 deg or m of travel.
 - A pair of stretches may also be passed over if it's seen to break a limit between two samples.
 - The "As planned" peaks are those of the exact speeds.
 - The timeline calls a ramp a hold if its two printed speeds are equal.

@@ -15,12 +15,12 @@ As planned: within the limits
   Worst: speed at 4220 ms, at the rear right corner.
 
 Timeline
-  at ms  cue      action                for ms     from       to
-      0  revolve  ramp to 11.111 deg/s    4050    0.000   22.500  deg
-   2000  wagon    ramp to 0.54054 m/s     2220   -3.000   -2.400  m
-   4050  revolve  hold at 11.111 deg/s   12150   22.500  157.500  deg
-   4220  wagon    hold at 0.54054 m/s     8880   -2.400    2.400  m
-  13100  wagon    ramp to 0 m/s           2220    2.400    3.000  m
+  at ms  cue      action                 for ms     from       to
+      0  revolve  ramp to 11.1111 deg/s    4050    0.000   22.500  deg
+   2000  wagon    ramp to 0.540541 m/s     2220   -3.000   -2.400  m
+   4050  revolve  hold at 11.1111 deg/s   12150   22.500  157.500  deg
+   4220  wagon    hold at 0.540541 m/s     8880   -2.400    2.400  m
+  13100  wagon    ramp to 0 m/s            2220    2.400    3.000  m
   15320  wagon    stopped
-  16200  revolve  ramp to 0 deg/s         4050  157.500  180.000  deg
+  16200  revolve  ramp to 0 deg/s          4050  157.500  180.000  deg
   20250  revolve  stopped

@@ -62,23 +62,29 @@ pub spec fn Plan.stretches(self) -> Stretches {
 
 pub data OverLimit { peaks: Peaks }
 
-// Rounding a speed either way can take a corner over a limit, so the rounded move is checked too.
-// Its speeds get the fewest figures that keep it within them.
+// The exact move may be within the limits, but no timeline that could be printed for it would do.
+pub data NoRounding {}
+
+// Rounding a speed either way can take a corner over a limit, or a drive off its marks, so the
+// rounded move is checked too. Its speeds get the fewest figures that avoid both.
 fn round_within(planned: Move, limits: Limits) -> RoundedMove {
   claim if not planned.is_stretched() { succeeds }
   claim if succeeds { identical(result.exact, planned) }
   claim if succeeds and planned.is_stretched() { is_rounded_within(result, limits) }
-
-  var figures = fewest_figures
-  loop {
-    rounded = RoundedMove(planned, figures)
-    if not planned.is_stretched() { return rounded }  // The entered speeds are printed exactly.
-
-    verdict = check_phases(rounded.phases(), planned.deck, limits)
-    if verdict.is_within { return rounded }
-    if figures == most_figures { fail OverLimit { peaks: verdict.peaks } }
-    figures += 1
+  claim if succeeds {
+    is_on_its_marks(result.revolve) and is_on_its_marks(result.wagon)
   }
+
+  // The entered speeds are printed exactly.
+  if not planned.is_stretched() { return RoundedMove(planned, fewest_figures) }
+
+  for figures in fewest_figures..=most_figures {
+    rounded = RoundedMove(planned, figures)
+    if rounded.revolve.drifts() or rounded.wagon.drifts() { continue }
+    if check_phases(rounded.phases(), planned.deck, limits).is_within { return rounded }
+  }
+
+  fail NoRounding {}
 }
 
 pub fn Plan.new(entered: Move, stretches: Stretches, limits: Limits) -> Plan {

@@ -7,7 +7,7 @@ pub module
 import motion/move { Drive, Move }
 import profiles/cue { Stretch, Ticks, unstretched }
 import ./peaks { Limits, Peak, Peaks, as_reading, check_roughly, is_within_at }
-import ./plan { Plan, Stretches, is_within, stretch_move }
+import ./plan { OverLimit, Plan, Stretches, is_within, stretch_move }
 
 // Stretches have three significant figures: 100%, 101% … 999%, 1000%, 1010% and so on.
 pub spec fn has_three_figures(stretch: Int) -> Bool {
@@ -138,8 +138,8 @@ fn attempt(entered: Move, stretches: Stretches, limits: Limits, edit suspects: S
     return none
   }
 
-  Plan(entered, stretches, limits) catch over {
-    suspects.learn(move, over.peaks, limits)
+  Plan(entered, stretches, limits) catch refusal {
+    if refusal is OverLimit(over) { suspects.learn(move, over.peaks, limits) }
     return none
   }
 }

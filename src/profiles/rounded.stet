@@ -11,6 +11,9 @@ pub const fewest_figures = 5
 pub const most_figures = 12
 pub type Figures = Int where fewest_figures <= it <= most_figures
 
+// In degrees or metres. It's half of the last decimal of a printed position.
+const most_drift = 0.0005
+
 // A speed of `digits` / 10^`places` units per second.
 pub data RoundedSpeed { digits: Int, places: Size }
 
@@ -91,9 +94,22 @@ pub fn RoundedCue.new(exact: Cue, figures: Figures) -> RoundedCue {
 // The rounded speeds end every step within half of the last printed decimal of where the exact ones
 // do. A cue that isn't stretched has its exact speeds.
 pub spec fn is_on_its_marks(cue: RoundedCue) -> Bool {
+  opaque
   cue.exact.stretch == unstretched or every i in 0..cue.exact.step_count() {
     (cue.positions[i + 1] - units(cue.exact.step(i).to_position)).abs() <= 0.0005
   }
+}
+
+pub fn RoundedCue.drifts(self) -> Bool {
+  claim result == not is_on_its_marks(self)
+
+  if @exact.stretch == unstretched { return false }
+  for index in 0..@exact.step_count() {
+    miss = @positions[index + 1] - units(@exact.step(index).to_position)
+    if not (miss.abs() <= most_drift) { return true }
+  }
+
+  false
 }
 
 pub fn RoundedCue.ramp(self, index: Size) -> Ramp {
