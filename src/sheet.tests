@@ -111,6 +111,12 @@ test "a line that's missing, repeated or out of place is refused" {
     == (1, "expected limit, wagon, revolve, ramp or hold, but found 'Act'")
 }
 
+const hidden_line = "the comment holds a line break other than LF or CR LF, with text after it"
+
+test "a step isn't lost in a comment that ends with a lone CR" {
+  expect mistake_after("  hold 9000", "  # half turn\r  hold 9000") == (8, hidden_line)
+}
+
 test "a cue that's empty, or that doesn't stop, is refused" {
   expect mistake_after("\n  ", "\n# ") == (6, "the revolve cue has no ramp or hold")
   expect mistake_after("to 0 m/s", "to 0.1 m/s")
