@@ -3,13 +3,14 @@ import motion/samples { cue_of }
 
 const crossing: Str = embed "../examples/crossing.cues"
 
+fn mistake_in(text: Str) -> (Int?, Text) {
+  _ = parse(text) catch mistake { return (mistake.line, mistake.message) }
+  panic("the sheet was accepted")
+}
+
 // Returns the mistake that's reported after one change to the example.
 fn mistake_after(before: Str, after: Str) -> (Int?, Text) {
-  _ = parse(crossing.replace(before, after)) catch mistake {
-    return (mistake.line, mistake.message)
-  }
-
-  panic("the sheet was accepted")
+  mistake_in(crossing.replace(before, after))
 }
 
 test "reads the example, also as Windows saves it" {
@@ -115,6 +116,19 @@ const hidden_line = "the comment holds a line break other than LF or CR LF, with
 
 test "a step isn't lost in a comment that ends with a lone CR" {
   expect mistake_after("  hold 9000", "  # half turn\r  hold 9000") == (8, hidden_line)
+}
+
+test "no line is lost in a comment, whichever of Unicode's line breaks ends it" {
+  line_break = each("\r", "\u{b}", "\u{c}", "\u{85}", "\u{2028}", "\u{2029}")
+  lines = crossing.lines()
+  index = each(0..lines.size)
+  var commented = lines.map(line => Text(line))
+  commented[index] = "#{each("", " a note")}{line_break}{lines[index]}"
+  if lines[index].is_blank() {
+    expect parse(commented.join("\n")) == parse(crossing)
+  } else {
+    expect mistake_in(commented.join("\n")) == (index + 1, hidden_line)
+  }
 }
 
 test "a cue that's empty, or that doesn't stop, is refused" {
