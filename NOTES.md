@@ -29,4 +29,5 @@
 - Of samples that tie for a peak, the earliest is named, and then the front before the rear and the left before the right.
 - Without a plan, the entered move's peaks are printed, and no timeline.
 - A sheet has one of each limit, one size and one cue for each drive, in any order. Steps belong to the cue above them. Only the first mistake is reported.
+- Lines end with LF or CR LF. A comment is refused if it has text after any other kind of line break, since that text may look like a line of its own.
 - So that the arithmetic stays exact, a cue's start and its length are each at most 1,000,000,000 ms, other numbers are within ±1,000,000, and a stretch is at most 1,000,000,000%.

@@ -1,4 +1,5 @@
 // Reads a cue sheet, the text in which the engineer enters a move. README.md shows the format.
+import unicode
 import limits/peaks { Limit, Limits }
 import motion/move { Deck, Drive, Move }
 import profiles/cue { Cue }
@@ -145,14 +146,30 @@ fn Draft.finished_cue(self, drive: Drive) -> Cue {
   }
 }
 
+// Only some editors start a new line at these.
+fn is_other_line_break(char: Char) -> Bool {
+  char is '\r' | '\u{b}' | '\u{c}' | '\u{85}' | '\u{2028}' | '\u{2029}'
+}
+
+// Text after such a break may or may not look like part of the comment, so it's refused.
+fn words_before_comment(line: Str) -> List<Str> {
+  (content, _) = line.cut('#')
+  if unicode.trim(line[content.size..]).chars.any(is_other_line_break) {
+    fail BadLine {
+      message: "the comment holds a line break other than LF or CR LF, with text after it",
+    }
+  }
+
+  content.words().list()
+}
+
 pub fn parse(text: Str) -> Sheet {
   // So a planned cue that's at 100% is the entered one.
   claim if succeeds { not result.move.is_stretched() }
 
   var draft = Draft {}
   for index, line in text.trim_prefix("\u{feff}").lines() {
-    (content, _) = line.cut('#')
-    draft.add_line(index + 1, content.words().list()) catch bad {
+    draft.add_line(index + 1, words_before_comment(line)) catch bad {
       fail Mistake { line: index + 1, message: bad.message }
     }
   }
