@@ -28,3 +28,23 @@ expect_plan() {
 }
 
 { steep_wagon 50; still_revolve; } | expect_plan 'Leave the revolve' 'wagon cue to 301%'
+{ steep_wagon 500; still_revolve; } | expect_plan 'Leave the revolve' 'wagon cue to 301%'
+
+# The same, where the revolve does move.
+{
+  steep_wagon 500
+  printf 'revolve cue at 0 ms from 0 deg\nramp 500 ms to 1 deg/s\nramp 500 ms to 0 deg/s\n'
+} | expect_plan 'Leave the revolve' 'wagon cue to 301%'
+
+# From 410% to 499%, twelve figures would leave this revolve off its mark.
+expect_plan 'revolve cue to 500%' 'Leave the wagon' <<END
+limit speed 10000 m/s
+limit acceleration 1000000 m/s2
+wagon size 2 m long 2 m wide
+revolve cue at 0 ms from 0 deg
+ramp 1000 ms to 100000 deg/s
+hold 900000000 ms
+ramp 1000 ms to 0 deg/s
+wagon cue at 0 ms from 4.4 m
+hold 1 ms
+END
