@@ -3,7 +3,8 @@
 # revolve cue makes thousands of such pairs, and $PROGRAM has to get past them in seconds.
 set -eu
 
-# At 300%, the 1 ms ramp is exactly at the limit, and every rounding makes it steeper.
+# At 300%, the 1 ms ramp is exactly at the limit, and every rounding makes it steeper. It's followed
+# by the given number of trips out and back.
 steep_wagon() {
   cat <<END
 limit speed 2 m/s
@@ -27,8 +28,7 @@ expect_plan() {
   grep -q "$2" out
 }
 
-{ steep_wagon 50; still_revolve; } | expect_plan 'Leave the revolve' 'wagon cue to 301%'
-{ steep_wagon 500; still_revolve; } | expect_plan 'Leave the revolve' 'wagon cue to 301%'
+{ steep_wagon "${1:-50}"; still_revolve; } | expect_plan 'Leave the revolve' 'wagon cue to 301%'
 
 # The same, where the revolve does move.
 {

@@ -4,9 +4,10 @@ pub module
 import motion/move { Move }
 import motion/rounded_move { RoundedMove }
 import profiles/cue { Cue, Stretch, unstretched }
-import profiles/rounded { fewest_figures, is_on_its_marks, most_figures }
+import profiles/rounded { Figures, fewest_figures, is_on_its_marks, most_figures }
 import ./peaks {
-  Limits, Peaks, Verdict, check_phases, find_peaks, intervals_per_phase, samples_are_within,
+  Limits, Peaks, Verdict, check_phases, check_roughly, find_peaks, intervals_per_phase,
+  samples_are_within,
 }
 
 pub data Stretches { revolve: Stretch = unstretched, wagon: Stretch = unstretched }
@@ -65,9 +66,20 @@ pub data OverLimit { peaks: Peaks }
 // The exact move may be within the limits, but no timeline that could be printed for it would do.
 pub data NoRounding {}
 
+// Returns the fewest figures that aren't quickly seen to round badly.
+fn first_promising(planned: Move, limits: Limits) -> Figures {
+  for figures in fewest_figures..=most_figures {
+    rounded = RoundedMove(planned, figures)
+    if rounded.drifts() { continue }
+    if check_roughly(rounded.phases(), planned.deck, limits).is_within { return figures }
+  }
+
+  fail NoRounding {}
+}
+
 // Rounding a speed either way can take a corner over a limit, or a drive off its marks, so the
-// rounded move is checked too. Its speeds get the fewest figures that avoid both.
-fn round_within(planned: Move, limits: Limits) -> RoundedMove {
+// rounded move is checked too. Its speeds get the fewest figures, from `least` up, that avoid both.
+fn round_within(planned: Move, limits: Limits, least: Figures) -> RoundedMove {
   claim if not planned.is_stretched() { succeeds }
   claim if succeeds { identical(result.exact, planned) }
   claim if succeeds and planned.is_stretched() { is_rounded_within(result, limits) }
@@ -78,15 +90,16 @@ fn round_within(planned: Move, limits: Limits) -> RoundedMove {
   // The entered speeds are printed exactly.
   if not planned.is_stretched() { return RoundedMove(planned, fewest_figures) }
 
-  for figures in fewest_figures..=most_figures {
+  for figures in least..=most_figures {
     rounded = RoundedMove(planned, figures)
-    if rounded.revolve.drifts() or rounded.wagon.drifts() { continue }
+    if rounded.drifts() { continue }
     if check_phases(rounded.phases(), planned.deck, limits).is_within { return rounded }
   }
 
   fail NoRounding {}
 }
 
+// A search may call this for thousands of pairs in a row that fail, so the quick checks come first.
 pub fn Plan.new(entered: Move, stretches: Stretches, limits: Limits) -> Plan {
   claim if stretches == Stretches {} and is_within(stretch_move(entered, stretches), limits) {
     succeeds
@@ -99,7 +112,12 @@ pub fn Plan.new(entered: Move, stretches: Stretches, limits: Limits) -> Plan {
   }
 
   planned = stretch_move(entered, stretches)
-  Verdict { peaks, is_within: passed } = check_phases(planned.phases(), planned.deck, limits)
+  phases = planned.phases()
+  rough = check_roughly(phases, planned.deck, limits)
+  if not rough.is_within { fail OverLimit { peaks: rough.peaks } }
+  least = if planned.is_stretched() { first_promising(planned, limits) } else { fewest_figures }
+
+  Verdict { peaks, is_within: passed } = check_phases(phases, planned.deck, limits)
   if not passed { fail OverLimit { peaks } }
-  Plan { entered, planned, printed: round_within(planned, limits), limits, peaks }
+  Plan { entered, planned, printed: round_within(planned, limits, least), limits, peaks }
 }

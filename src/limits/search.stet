@@ -6,7 +6,7 @@ pub module
 
 import motion/move { Drive, Move }
 import profiles/cue { Stretch, Ticks, unstretched }
-import ./peaks { Limits, Peak, Peaks, as_reading, check_roughly, is_within_at }
+import ./peaks { Limits, Peak, Peaks, as_reading, is_within_at }
 import ./plan { OverLimit, Plan, Stretches, is_within, stretch_move }
 
 // Stretches have three significant figures: 100%, 101% … 999%, 1000%, 1010% and so on.
@@ -115,7 +115,7 @@ pub spec fn would_do(entered: Move, stretches: Stretches, limits: Limits) -> Boo
     and is_always_within(stretch_move(entered, stretches), limits)
 }
 
-// Tries the cheap ways to reject a candidate before the full check.
+// Tries the suspects before the checks that a plan has to pass.
 fn attempt(entered: Move, stretches: Stretches, limits: Limits, edit suspects: Suspects) -> Plan? {
   claim if result is some(plan) {
     identical(plan.entered, entered) and plan.limits == limits and plan.stretches() == stretches
@@ -131,12 +131,6 @@ fn attempt(entered: Move, stretches: Stretches, limits: Limits, edit suspects: S
 
   move = stretch_move(entered, stretches)
   if suspects.convict(move, limits) { return none }
-
-  rough = check_roughly(move.phases(), move.deck, limits)
-  if not rough.is_within {
-    suspects.learn(move, rough.peaks, limits)
-    return none
-  }
 
   Plan(entered, stretches, limits) catch refusal {
     if refusal is OverLimit(over) { suspects.learn(move, over.peaks, limits) }

@@ -28,6 +28,8 @@ pub fn RoundedMove.cue(self, drive: Drive) -> read RoundedCue {
   }
 }
 
+pub fn RoundedMove.drifts(self) -> Bool { @revolve.drifts() or @wagon.drifts() }
+
 // Times aren't rounded, so these begin and end when the exact move's phases do.
 pub fn RoundedMove.phases(self) -> List<Phase> {
   claim result.size == @exact.phases().size
