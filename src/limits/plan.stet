@@ -66,8 +66,20 @@ pub data OverLimit { peaks: Peaks }
 // The exact move may be within the limits, but no timeline that could be printed for it would do.
 pub data NoRounding {}
 
+// The printed speeds keep to the limits and to the positions.
+spec fn rounds_well(rounded: RoundedMove, limits: Limits) -> Bool {
+  opaque
+  is_on_its_marks(rounded.revolve)
+    and is_on_its_marks(rounded.wagon)
+    and is_rounded_within(rounded, limits)
+}
+
 // Returns the fewest figures that aren't quickly seen to round badly.
 fn first_promising(planned: Move, limits: Limits) -> Figures {
+  claim every enough: Figures {
+    if rounds_well(RoundedMove(planned, enough), limits) { succeeds and result <= enough }
+  }
+
   for figures in fewest_figures..=most_figures {
     rounded = RoundedMove(planned, figures)
     if rounded.drifts() { continue }
@@ -85,6 +97,10 @@ fn round_within(planned: Move, limits: Limits, least: Figures) -> RoundedMove {
   claim if succeeds and planned.is_stretched() { is_rounded_within(result, limits) }
   claim if succeeds {
     is_on_its_marks(result.revolve) and is_on_its_marks(result.wagon)
+  }
+
+  claim every enough: Figures {
+    if least <= enough and rounds_well(RoundedMove(planned, enough), limits) { succeeds }
   }
 
   // The entered speeds are printed exactly.

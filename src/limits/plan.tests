@@ -1,5 +1,6 @@
 import motion/move { Deck }
-import motion/samples { cue_of, standing_at }
+import motion/samples { Sketch, cue_of, move_of, standing_at }
+import ./peaks { Limit, Peak }
 
 test "a plan is made only if its stretches bring the move within both limits" {
   wagon = cue_of(500, 0, [(1000, 1000), (1000, 0)])
@@ -18,4 +19,39 @@ test "a plan isn't made if twelve figures would leave a drive off its mark" {
   limits = Limits { speed: 100_000_000, acceleration: 100_000_000 }
   expect Plan.new(move, Stretches { wagon: 300 }, limits) fails NoRounding {}
   expect Plan.new(move, Stretches { wagon: 400 }, limits) returns _
+}
+
+type Slower = Int where 101 <= it <= 300
+
+fn limit_just_above(peak: Peak) -> Limit {
+  ((peak.reading / 1e6).to_int() else panic("it's small")) + 1
+}
+
+// The search is only proved to be least among the pairs that give a plan, so none may be refused.
+test "stretches that only just meet the limits give a plan, with the fewest figures that do" (
+  revolve: Sketch,
+  wagon: Sketch,
+  revolve_stretch: Slower,
+  wagon_stretch: Slower,
+) {
+  set_time_limit(120s)
+
+  // On so large a deck, a limit's last decimal is finer than a speed's fifth figure.
+  move = Move { ..move_of(revolve, wagon), deck: Deck { length: 24_000.0, width: 18_000.0 } }
+  stretches = Stretches { revolve: revolve_stretch, wagon: wagon_stretch }
+  planned = stretch_move(move, stretches)
+  peaks = peaks_of(planned)
+  limits = Limits {
+    speed: limit_just_above(peaks.speed),
+    acceleration: limit_just_above(peaks.acceleration),
+  }
+
+  printed = Plan(move, stretches, limits).printed
+  for figures in fewest_figures..=most_figures {
+    rounded = RoundedMove(planned, figures)
+    if rounded == printed { return }
+    expect rounded.drifts() or not check_phases(rounded.phases(), move.deck, limits).is_within
+  }
+
+  panic("the plan's speeds aren't rounded from its move")
 }
