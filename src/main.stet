@@ -58,6 +58,13 @@ fn run(options: Options) -> Exit {
       and (options.only != :wagon or plan.planned.revolve.stretch == unstretched)
   }
 
+  // Neither cue is stretched beyond the stretch limit.
+  claim before report.of_plan(plan) {
+    if plan.limits.stretch is some(most) {
+      plan.planned.revolve.stretch <= most and plan.planned.wagon.stretch <= most
+    }
+  }
+
   claim before search.least_stretch(_, _, stretchable) {
     (options.only == :revolve or stretchable.has(:wagon))
       and (options.only == :wagon or stretchable.has(:revolve))

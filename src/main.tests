@@ -51,6 +51,22 @@ test "without a plan, there's no timeline" with scenarios {
   })
 }
 
+const stretch_limit_plan: Str = embed "../test/stretch_limit.out"
+
+test "a stretch limit moves the stretch to the other cue, or is named if there's no plan"
+    with scenarios {
+  with_tool(() => {
+    expect run_command("-", input: crossing + "limit stretch 134%\n")
+      == CommandResult { stdout: stretch_limit_plan }
+
+    ran = run_command("- --only revolve", input: crossing + "limit stretch 145%\n")
+    expect ran.exit_code == 1
+    expect ran.stdout.ends_with(
+      "\nNo plan: stretching the revolve cue up to 145% doesn't bring this move within the limits.\n"
+    )
+  })
+}
+
 fn refused(message: Str) -> CommandResult {
   CommandResult { exit_code: 2, stderr: "wagon-plan: {message}\n" }
 }

@@ -1,6 +1,6 @@
 // Reads a cue sheet, the text in which the engineer enters a move. README.md shows the format.
 import unicode
-import limits/peaks { Limit, Limits }
+import limits/peaks { Limit, Limits, StretchLimit }
 import motion/move { Deck, Drive, Move }
 import profiles/cue { Cue }
 import profiles/profile { Ms, Profile, SegmentMs, Thousandths, max_ms, max_thousandths }
@@ -12,10 +12,11 @@ pub data Mistake { line: Int?, message: Text }
 
 data BadLine { message: Text }
 
-// The lines that a sheet has exactly one of.
+// The lines that a sheet has at most one of.
 table Heading        | form: Str {
   speed_limit        | "limit speed N m/s"
   acceleration_limit | "limit acceleration N m/s2"
+  stretch_limit      | "limit stretch N%"
   wagon_size         | "wagon size N m long N m wide"
   revolve_cue        | "revolve cue at N ms from N deg"
   wagon_cue          | "wagon cue at N ms from N m"
@@ -44,12 +45,21 @@ fn read_positive(word: Str) -> Limit {
 
 fn read_metres(word: Str) -> F64 { F64(read_positive(word)) / 1000.0 }
 
+fn read_stretch_limit(word: Str) -> StretchLimit {
+  if word.strip_suffix("%")?.to_int() is some(percent) and StretchLimit.of(percent) is some(most) {
+    return most
+  }
+
+  fail BadLine { message: "'{word}' isn't a whole percentage from 100% to 1000%" }
+}
+
 // A cue whose steps are still being read. `line` is that of its heading.
 data DraftCue { drive: Drive, line: Int, start: Ms, origin: Thousandths, profile: Profile }
 
 type Draft {
   speed: Limit? = none,
   acceleration: Limit? = none,
+  stretch: StretchLimit? = none,
   deck: Deck? = none,
   cues: List<DraftCue> = [],
   seen: Set<Heading> = Set(),
@@ -98,6 +108,10 @@ fn Draft.add_line(edit self, line: Int, words: [Str]) {
     ["limit", "acceleration", acceleration, "m/s2"] => {
       @note(:acceleration_limit)
       @acceleration = read_positive(acceleration)
+    }
+    ["limit", "stretch", stretch] => {
+      @note(:stretch_limit)
+      @stretch = read_stretch_limit(stretch)
     }
     ["wagon", "size", length, "m", "long", width, "m", "wide"] => {
       @note(:wagon_size)
@@ -179,6 +193,6 @@ pub fn parse(text: Str) -> Sheet {
   deck = draft.deck else fail missing(:wagon_size)
   Sheet {
     move: Move { revolve: draft.finished_cue(:revolve), wagon: draft.finished_cue(:wagon), deck },
-    limits: Limits { speed, acceleration },
+    limits: Limits { speed, acceleration, stretch: draft.stretch },
   }
 }

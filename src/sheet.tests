@@ -67,6 +67,7 @@ test "a sheet reads back as it was written, in any order" (
     "limit speed {decimal(limits.speed)} m/s\n",
     "limit acceleration {decimal(limits.acceleration)} m/s2\n",
     "wagon size {decimal(length)} m long {decimal(width)} m wide\n",
+    limits.stretch.map(most => "limit stretch {most}%\n") else "",
     revolve_text,
     wagon_text,
   ]
@@ -82,7 +83,7 @@ test "a wrong unit is refused" {
     == (7, "expected 'ramp N ms to N deg/s' or 'hold N ms'")
   expect mistake_after("8000 ms", "8 s") == (13, "expected 'ramp N ms to N m/s' or 'hold N ms'")
   expect mistake_after("1 m/s", "1 ft/s")
-    == (2, "expected 'limit speed N m/s' or 'limit acceleration N m/s2'")
+    == (2, "expected 'limit speed N m/s' or 'limit acceleration N m/s2' or 'limit stretch N%'")
 }
 
 test "a number that's out of range, or that would have to be rounded, is refused" {
@@ -110,6 +111,17 @@ test "a line that's missing, repeated or out of place is refused" {
   expect mistake_after("# Act", "hold 5 ms #") == (1, "a step has to follow a cue's line")
   expect mistake_after("# Act", "Act")
     == (1, "expected limit, wagon, revolve, ramp or hold, but found 'Act'")
+}
+
+test "the stretch limit is one whole percentage from 100 to 1000" {
+  most = each(100, 1000)
+  expect parse("limit stretch {most}%\n{crossing}").limits.stretch == most
+
+  word = each("99%", "1001%", "150", "150.5%", "-150%", "%", "150%%")
+  expect mistake_in("limit stretch {word}\n{crossing}")
+    == (1, "'{word}' isn't a whole percentage from 100% to 1000%")
+  expect mistake_in("limit stretch 150%\nlimit stretch 150%\n{crossing}")
+    == (2, "this is a second 'limit stretch N%' line")
 }
 
 const hidden_line = "the comment holds a line break other than LF or CR LF, with text after it"

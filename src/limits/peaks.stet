@@ -18,7 +18,11 @@ pub type Intervals = Int where 1 <= it <= intervals_per_phase
 
 // In thousandths of m/s and m/s².
 pub type Limit = Int where 1 <= it <= max_thousandths
-pub data Limits { speed: Limit, acceleration: Limit }
+
+// In percent.
+pub type StretchLimit = Int where 100 <= it <= 1000
+
+pub data Limits { speed: Limit, acceleration: Limit, stretch: StretchLimit? = none }
 
 // Whole billionths of m/s or m/s². Without that rounding, the noise of floating point would fail a
 // move that's exactly at its limit, and would choose among moments that tie.

@@ -21,11 +21,16 @@ pub spec fn has_three_figures(stretch: Int) -> Bool {
     or stretch % 1_000_000 == 0
 }
 
-fn next_stretch(stretch: Stretch) -> Stretch? {
+// A cue may have this stretch, if it may be stretched at all.
+spec fn is_on_offer(stretch: Int, limits: Limits) -> Bool {
+  has_three_figures(stretch) and if limits.stretch is some(most) { stretch <= most }
+}
+
+fn next_stretch(stretch: Stretch, limits: Limits) -> Stretch? {
   proved require has_three_figures(stretch)
-  claim if result is some(next) { stretch < next and has_three_figures(next) }
+  claim if result is some(next) { stretch < next and is_on_offer(next, limits) }
   claim every other: Stretch {
-    if stretch < other and has_three_figures(other) { result is some(next) and next <= other }
+    if stretch < other and is_on_offer(other, limits) { result is some(next) and next <= other }
   }
 
   var step = 1
@@ -36,6 +41,7 @@ fn next_stretch(stretch: Stretch) -> Stretch? {
     step *= 10
   }
 
+  if limits.stretch is some(most) and stretch + step > most { return none }
   Stretch.of(stretch + step)
 }
 
@@ -138,11 +144,11 @@ fn attempt(entered: Move, stretches: Stretches, limits: Limits, edit suspects: S
   }
 }
 
-spec fn is_allowed(stretches: Stretches, stretchable: [Drive]) -> Bool {
+spec fn is_allowed(stretches: Stretches, limits: Limits, stretchable: [Drive]) -> Bool {
   (stretches.revolve == unstretched or stretchable.has(:revolve))
     and (stretches.wagon == unstretched or stretchable.has(:wagon))
-    and has_three_figures(stretches.revolve)
-    and has_three_figures(stretches.wagon)
+    and is_on_offer(stretches.revolve, limits)
+    and is_on_offer(stretches.wagon, limits)
 }
 
 // `a` adds less time than `b`, or the same time with no more stretch of the revolve.
@@ -176,12 +182,12 @@ fn enqueue(edit queue: Heap<Candidate>, move: Move, stretches: Stretches) {
   queue.push(candidate(move, stretches), comes_before)
 }
 
-// Returns none if no stretch of the `stretchable` cues is enough.
+// Returns none if no allowed stretch of the `stretchable` cues is enough.
 pub fn least_stretch(entered: Move, limits: Limits, stretchable: [Drive]) -> Plan? {
   claim if result is some(plan) { identical(plan.entered, entered) and plan.limits == limits }
 
-  // A cue that mayn't be stretched isn't.
-  claim if result is some(plan) { is_allowed(plan.stretches(), stretchable) }
+  // A cue that mayn't be stretched isn't, and neither is stretched beyond the stretch limit.
+  claim if result is some(plan) { is_allowed(plan.stretches(), limits, stretchable) }
 
   // Nor is a move that's within the limits as it is.
   claim if is_within(stretch_move(entered, Stretches {}), limits) {
@@ -190,7 +196,7 @@ pub fn least_stretch(entered: Move, limits: Limits, stretchable: [Drive]) -> Pla
 
   // If any stretches would do, there's a plan, and none of them is better than its own.
   claim every other: Stretches {
-    if is_allowed(other, stretchable) and would_do(entered, other, limits) {
+    if is_allowed(other, limits, stretchable) and would_do(entered, other, limits) {
       result is some(plan) and is_no_worse(entered, plan.stretches(), other)
     }
   }
@@ -200,13 +206,13 @@ pub fn least_stretch(entered: Move, limits: Limits, stretchable: [Drive]) -> Pla
   while queue.pop(comes_before) is some(next) {
     invariant is_heap(queue.items(), comes_before)
     invariant every waiting in queue.items() {
-      is_allowed(waiting.stretches, stretchable)
+      is_allowed(waiting.stretches, limits, stretchable)
         and waiting.added == added_time(entered, waiting.stretches)
     }
 
     // No pair that would do is passed over: it's in the queue, or follows from one that is.
     invariant every other: Stretches {
-      if is_allowed(other, stretchable) and would_do(entered, other, limits) {
+      if is_allowed(other, limits, stretchable) and would_do(entered, other, limits) {
         is_pending(other, queue.items())
       }
     }
@@ -222,13 +228,13 @@ pub fn least_stretch(entered: Move, limits: Limits, stretchable: [Drive]) -> Pla
     if attempt(entered, stretches, limits, edit suspects) is some(plan) { return plan }
 
     // Each pair is reached just once: by the revolve's stretch first, and then by the wagon's.
-    if stretchable.has(:wagon) and next_stretch(stretches.wagon) is some(wagon) {
+    if stretchable.has(:wagon) and next_stretch(stretches.wagon, limits) is some(wagon) {
       enqueue(edit queue, entered, Stretches { ..stretches, wagon })
     }
 
     if stretchable.has(:revolve)
         and stretches.wagon == unstretched
-        and next_stretch(stretches.revolve) is some(revolve) {
+        and next_stretch(stretches.revolve, limits) is some(revolve) {
       enqueue(edit queue, entered, Stretches { revolve })
     }
   }

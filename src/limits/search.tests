@@ -29,6 +29,18 @@ test "there's no plan if the cue that's too fast mayn't be stretched" {
   expect stretches_for(dash(), Limits { speed: 999, acceleration: 1000 }, [:revolve]) is none
 }
 
+test "a cue may be stretched as far as the stretch limit, and no further" {
+  expect stretches_for(dash(), Limits { speed: 500, acceleration: 1000, stretch: 200 })
+    == (100, 200)
+  expect stretches_for(dash(), Limits { speed: 500, acceleration: 1000, stretch: 199 }) is none
+  expect stretches_for(dash(), Limits { speed: 1000, acceleration: 1000, stretch: 100 })
+    == (100, 100)
+
+  slow = Limits { speed: 100, acceleration: 1000, stretch: 1000 }
+  expect stretches_for(dash(), slow) == (100, 1000)
+  expect stretches_for(dash(), Limits { ..slow, speed: 99 }, [:wagon]) is none
+}
+
 test "both cues are stretched if each is too fast alone" {
   // At rest after its dash, a front corner is 2.06 m out, so 30 degrees a second is 1.08 m/s.
   move = Move { ..dash(), revolve: cue_of(60_000, 0, [(1000, 30_000), (1000, 0)]) }
@@ -84,15 +96,17 @@ fn gives_plan(move: Move, stretches: Stretches, limits: Limits) -> Bool {
 
 // Tries every allowed pair that would be better than the search's answer, or all if it has none.
 fn expect_least(move: Move, limits: Limits, stretchable: [Drive]) {
-  revolves = if stretchable.has(:revolve) { all_stretches() } else { [100] }
-  wagons = if stretchable.has(:wagon) { all_stretches() } else { [100] }
+  allowed = all_stretches().filter(stretch => stretch <= (limits.stretch else Int.max_value()))
+  revolves = if stretchable.has(:revolve) { allowed } else { [100] }
+  wagons = if stretchable.has(:wagon) { allowed } else { [100] }
   var best = (Int.max_value(), 0)
   if least_stretch(move, limits, stretchable) is some(found) {
     planned = found.planned
     expect revolves.has(planned.revolve.stretch) and wagons.has(planned.wagon.stretch)
     best = (planned.revolve.length() + planned.wagon.length(), planned.revolve.stretch)
   } else {
-    expect stretchable.size < 2  // Slowing both is always enough for these small moves.
+    // Slowing both without limit is always enough for these small moves.
+    expect stretchable.size < 2 or limits.stretch is not none
   }
 
   for revolve in revolves {
@@ -130,6 +144,19 @@ test "no better pair of stretches is within the limits" (
   set_time_limit(120s)
   move = move_of(revolve, wagon)
   expect_least(move, limits_at(move, speed_share, acceleration_share), Drive.all)
+}
+
+type Tight = Int where 100 <= it <= 140
+
+test "nor is one under a stretch limit, and there's no plan only if none is" (
+  revolve: Sketch,
+  wagon: Sketch,
+  speed_share: Share,
+  stretch: Tight,
+) {
+  set_time_limit(120s)
+  move = move_of(revolve, wagon)
+  expect_least(move, Limits { ..limits_at(move, speed_share, 120), stretch }, Drive.all)
 }
 
 test "nor is one when the cues are equally long, so that many pairs tie" (

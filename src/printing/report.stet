@@ -79,5 +79,6 @@ pub fn of_plan(plan: Plan) -> Text {
 // There's no timeline here, so that nobody can run a move that's over the limits from it.
 pub fn without_plan(entered: Move, limits: Limits, stretchable: [Drive]) -> Text {
   cues = stretchable.map(drive => "the {drive.name} cue").join(" and ")
-  "{as_entered(entered, limits)}\nNo plan: stretching {cues} doesn't bring this move within the limits.\n"
+  up_to = limits.stretch.map(most => " up to {most}%") else ""
+  "{as_entered(entered, limits)}\nNo plan: stretching {cues}{up_to} doesn't bring this move within the limits.\n"
 }
