@@ -1,0 +1,118 @@
+import motion/move { Move }
+import motion/samples { Sketch, cue_of, move_of, standing_at }
+
+const deck = Deck { length: 2.0, width: 1.0 }
+
+fn wall(x0: Int, y0: Int, x1: Int, y1: Int) -> Piece {
+  Piece { name: "wall", from: Spot { x: x0, y: y0 }, to: Spot { x: x1, y: y1 }, clearance: 300 }
+}
+
+fn post(x: Int, y: Int) -> Piece { wall(x, y, x, y) }
+
+fn gap_to(move: Move, piece: Piece) -> Gap { measure_gap(move.phases(), move.deck, piece) }
+
+// A gap may be measured a little too long, but never too short.
+fn is_measure_of(gap: Gap, billionths: F64) -> Bool {
+  billionths <= gap.reading <= billionths + 10.0
+}
+
+// The front goes from 1 m to 3 m, between 1050 ms and 4050 ms.
+fn run_along(angle: Int) -> Move {
+  wagon = cue_of(1050, 0, [(1000, 1000), (1000, 1000), (1000, 0)])
+  Move { revolve: cue_of(50, angle, [(10, 0)]), wagon, deck }
+}
+
+test "a gap's time is when it's first that small, to the tick" {
+  expect gap_to(run_along(0), post(-1500, 0)) == Gap { reading: 0.5e9, time: 5000 }
+  expect gap_to(run_along(0), post(3300, 0)) == Gap { reading: 0.3e9, time: 405_000 }
+  expect gap_to(run_along(0), post(2000, 200)) == Gap { reading: 0.0, time: 255_000 }
+  expect gap_to(run_along(0), wall(2000, 800, 9000, 800)) == Gap { reading: 0.3e9, time: 255_000 }
+}
+
+test "a gap that equals the clearance is clear, however many turns the revolve starts from" {
+  move = run_along(each(90_000, -270_000, 999_990_000 - 180_000))
+  for far in [9000, 1_000_000_000] {
+    at_clearance = wall(800, -far, 800, far)
+    expect not at_clearance.is_too_close(gap_to(move, at_clearance))
+
+    inside = wall(799, -far, 799, far)
+    expect inside.is_too_close(gap_to(move, inside))
+  }
+}
+
+test "a piece that lies under the wagon, or right across it, has no gap" {
+  piece = each(wall(-100, 0, 100, 0), wall(0, -9000, 0, 9000))
+  expect gap_to(run_along(0), piece) == Gap { reading: 0.0, time: 5000 }
+}
+
+test "the wagon is measured where it turns back, in the middle of a ramp" {
+  wagon = cue_of(0, 0, [(1000, 1000), (3000, -2000), (1000, 0)])
+  gap = gap_to(Move { revolve: standing_at(0), wagon, deck }, post(2250, 0))
+  expect is_measure_of(gap, 0.25e9) and gap.time == 200_000
+}
+
+test "the first of a hundred equal passes in one step is named" {
+  // The front left corner is 5 m out, at 36.87 degrees. It reaches 90 degrees after 36.42 ms.
+  revolve = cue_of(0, 0, [(2, 1_500_000), (23_998, 1_500_000), (2, 0)])
+  move = Move { revolve, wagon: standing_at(3000), deck: Deck { length: 2.0, width: 6.0 } }
+  gap = gap_to(move, each(post(0, 5250), wall(-4000, 5250, 1000, 5250)))
+  expect is_measure_of(gap, 0.25e9) and gap.time == 3642
+}
+
+test "a brush that's over in less than a tick is seen" {
+  revolve = cue_of(0, 0, [(1, 999_000_000), (1, 0)])
+  move = Move { revolve, wagon: standing_at(90_000), deck: Deck { length: 0.001, width: 0.001 } }
+  expect gap_to(move, post(0, 90_000)).reading == 0.0
+}
+
+// A plain model, which shares no geometry with the planner. The distance from the wagon to a point
+// of the line falls and then rises along the line, so thirds of it are dropped until one is left.
+fn model_gap(move: Move, piece: Piece, time: Ticks) -> F64 {
+  angle = move.revolve.state_at(time).position.to_radians()
+  (sin, cos, out) = (angle.sin(), angle.cos(), move.wagon.state_at(time).position)
+  var low = 0.0, high = 1.0, least = 0.0
+  for _ in 0..90 {
+    shares = [low + (high - low) / 3.0, high - (high - low) / 3.0]
+    var distances = [0.0, 0.0]
+    for i, share in shares {
+      x = (F64(piece.from.x) + F64(piece.to.x - piece.from.x) * share) / 1000.0
+      y = (F64(piece.from.y) + F64(piece.to.y - piece.from.y) * share) / 1000.0
+      ahead = max((x * cos + y * sin - out).abs() - move.deck.length / 2.0, 0.0)
+      beside = max((y * cos - x * sin).abs() - move.deck.width / 2.0, 0.0)
+      distances[i] = (ahead * ahead + beside * beside).sqrt()
+    }
+
+    if distances[0] < distances[1] { high = shares[1] } else { low = shares[0] }
+    least = min(distances[0], distances[1])
+  }
+
+  least
+}
+
+type Tenths = Int where -80 <= it <= 80
+
+test "no moment is nearer than the gap, and the moment that's named is as near" (
+  revolve: Sketch,
+  wagon: Sketch,
+  ends: [Tenths; 4],
+  is_post: Bool,
+) {
+  set_time_limit(120s)
+  move = move_of(revolve, wagon)
+  (x, y) = (ends[0] * 100, ends[1] * 100)
+  piece = if is_post { post(x, y) } else { wall(x, y, ends[2] * 100, ends[3] * 100) }
+  gap = gap_to(move, piece)
+  metres = gap.reading / 1e9
+
+  // These wagons move less than 0.1 mm in a tick.
+  expect move.start() <= gap.time <= move.end()
+  named = model_gap(move, piece, gap.time)
+  expect metres - 2e-8 <= named <= metres + 1e-4
+  for time in move.start()..=move.end() by 1000 {
+    modelled = model_gap(move, piece, time)
+    expect modelled >= metres - 2e-8
+
+    // An earlier moment may tie to nine decimals, but only if the gap is still closing then.
+    if time < gap.time - 1000 { expect modelled > min(metres + 1e-9, named + 1e-13) }
+  }
+}
