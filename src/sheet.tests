@@ -54,13 +54,16 @@ fn WrittenCue.write(self, name: Str, unit: Str) -> (Text, Cue) {
 }
 
 test "a sheet reads back as it was written, in any order" (
-  limits: Limits,
+  speed: Limit,
+  acceleration: Limit,
+  stretch: StretchLimit?,
   length: Limit,
   width: Limit,
   written_revolve: WrittenCue,
   written_wagon: WrittenCue,
   order: u64,
 ) {
+  limits = Limits { speed, acceleration, stretch }
   (revolve_text, revolve) = written_revolve.write("revolve", "deg")
   (wagon_text, wagon) = written_wagon.write("wagon", "m")
   var parts: List<Text> = [

@@ -5,7 +5,7 @@
 pub module
 
 import motion/floor { Vector }
-import motion/move { Deck, Phase }
+import motion/move { Deck, Move, Phase }
 import motion/shapes { Line }
 import motion/sweep { Place, bound_on_gap, place_after }
 import profiles/cue { Ticks, seconds, ticks_per_ms }
@@ -139,4 +139,42 @@ pub fn measure_gap(phases: [Phase], deck: Deck, piece: Piece) -> Gap {
   first = first_as_near(phases, deck, line, best)
   time = end_of_closing(phases[first.phase], first.time(phases), deck, line)
   Gap { reading: gap_reading(best.metres), time }
+}
+
+// There's one for each piece, in the same order.
+pub fn measure_gaps(phases: [Phase], deck: Deck, scenery: [Piece]) -> List<Gap> {
+  require phases.size > 0
+
+  scenery.map(piece => measure_gap(phases, deck, piece))
+}
+
+// The wagon is inside the clearance of the piece with this index, at about this time.
+pub data TooClose { piece: Size, time: Ticks }
+
+// Takes the gaps that `measure_gaps` gave for this scenery.
+pub fn first_too_close(gaps: [Gap], scenery: [Piece]) -> TooClose? {
+  for index, piece in scenery {
+    if piece.is_too_close(gaps[index]) { return TooClose { piece: index, time: gaps[index].time } }
+  }
+
+  none
+}
+
+// This is quicker than measuring, since it doesn't ask how far outside its clearance a piece is.
+pub fn find_too_close(phases: [Phase], deck: Deck, scenery: [Piece]) -> TooClose? {
+  require phases.size > 0
+
+  for index, piece in scenery {
+    best = nearest(phases, deck, piece.line(), enough: F64(piece.clearance) / 1000.0)
+    gap = Gap { reading: gap_reading(best.metres), time: best.time(phases) }
+    if piece.is_too_close(gap) { return TooClose { piece: index, time: gap.time } }
+  }
+
+  none
+}
+
+// Checks a single moment of the move.
+pub fn is_clear_at(move: Move, time: Ticks, piece: Piece) -> Bool {
+  metres = metres_at(move.phase_from(time), time, move.deck, piece.line())
+  not piece.is_too_close(Gap { reading: gap_reading(metres), time })
 }

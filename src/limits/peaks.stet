@@ -11,6 +11,7 @@ import motion/floor { Vector }
 import motion/move { Corner, Deck, Move, Phase, Pose }
 import profiles/cue { Ticks, seconds }
 import profiles/profile { max_thousandths }
+import ./gaps { Piece }
 
 // By Markov's inequality, these samples miss a true peak by at most 40 / 1000², or 0.004%.
 pub const intervals_per_phase = 1000
@@ -22,7 +23,12 @@ pub type Limit = Int where 1 <= it <= max_thousandths
 // In percent.
 pub type StretchLimit = Int where 100 <= it <= 1000
 
-pub data Limits { speed: Limit, acceleration: Limit, stretch: StretchLimit? = none }
+pub data Limits {
+  speed: Limit,
+  acceleration: Limit,
+  stretch: StretchLimit? = none,
+  scenery: List<Piece> = [],
+}
 
 // Whole billionths of m/s or m/s². Without that rounding, the noise of floating point would fail a
 // move that's exactly at its limit, and would choose among moments that tie.

@@ -5,6 +5,7 @@ import motion/move { Move }
 import motion/rounded_move { RoundedMove }
 import profiles/cue { Cue, Stretch, unstretched }
 import profiles/rounded { Figures, fewest_figures, is_on_its_marks, most_figures }
+import ./gaps { Gap, find_too_close, first_too_close, measure_gaps }
 import ./peaks {
   Limits, Peaks, Verdict, check_phases, check_roughly, find_peaks, intervals_per_phase,
   samples_are_within,
@@ -21,6 +22,10 @@ pub fn stretch_move(move: Move, stretches: Stretches) -> Move {
 }
 
 pub fn peaks_of(move: Move) -> Peaks { find_peaks(move.phases(), move.deck, intervals_per_phase) }
+
+pub fn gaps_of(move: Move, limits: Limits) -> List<Gap> {
+  measure_gaps(move.phases(), move.deck, limits.scenery)
+}
 
 spec fn keeps_place(planned: Cue, entered: Cue) -> Bool {
   planned.start() == entered.start()
@@ -44,7 +49,8 @@ pub type Plan {
   pub readonly planned: Move,
   pub readonly printed: RoundedMove,  // the planned move, with the speeds that its timeline gives
   pub readonly limits: Limits,
-  pub readonly peaks: Peaks,  // of the planned move
+  pub readonly peaks: Peaks,     // of the planned move
+  pub readonly gaps: List<Gap>,  // of the planned move, to each piece of the limits' scenery
 }
   claim keeps_place(@planned.revolve, @entered.revolve)
     and keeps_place(@planned.wagon, @entered.wagon)
@@ -89,8 +95,9 @@ fn first_promising(planned: Move, limits: Limits) -> Figures {
   fail NoRounding {}
 }
 
-// Rounding a speed either way can take a corner over a limit, or a drive off its marks, so the
-// rounded move is checked too. Its speeds get the fewest figures, from `least` up, that avoid both.
+// Rounding a speed either way can take a corner over a limit, the wagon inside a clearance or a
+// drive off its marks, so the rounded move is checked too. Its speeds get the fewest figures, from
+// `least` up, that avoid all three.
 fn round_within(planned: Move, limits: Limits, least: Figures) -> RoundedMove {
   claim if not planned.is_stretched() { succeeds }
   claim if succeeds { identical(result.exact, planned) }
@@ -109,7 +116,10 @@ fn round_within(planned: Move, limits: Limits, least: Figures) -> RoundedMove {
   for figures in least..=most_figures {
     rounded = RoundedMove(planned, figures)
     if rounded.drifts() { continue }
-    if check_phases(rounded.phases(), planned.deck, limits).is_within { return rounded }
+
+    phases = rounded.phases()
+    if find_too_close(phases, planned.deck, limits.scenery) is not none { continue }
+    if check_phases(phases, planned.deck, limits).is_within { return rounded }
   }
 
   fail NoRounding {}
@@ -132,8 +142,14 @@ pub fn Plan.new(entered: Move, stretches: Stretches, limits: Limits) -> Plan {
   rough = check_roughly(phases, planned.deck, limits)
   if not rough.is_within { fail OverLimit { peaks: rough.peaks } }
   least = if planned.is_stretched() { first_promising(planned, limits) } else { fewest_figures }
+  if planned.is_stretched()
+      and find_too_close(phases, planned.deck, limits.scenery) is some(close) {
+    fail close
+  }
 
   Verdict { peaks, is_within: passed } = check_phases(phases, planned.deck, limits)
   if not passed { fail OverLimit { peaks } }
-  Plan { entered, planned, printed: round_within(planned, limits, least), limits, peaks }
+  gaps = measure_gaps(phases, planned.deck, limits.scenery)
+  if first_too_close(gaps, limits.scenery) is some(close) { fail close }
+  Plan { entered, planned, printed: round_within(planned, limits, least), limits, peaks, gaps }
 }

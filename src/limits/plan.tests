@@ -1,5 +1,6 @@
 import motion/move { Deck }
 import motion/samples { Sketch, cue_of, move_of, standing_at }
+import ./gaps { Piece, Spot, TooClose }
 import ./peaks { Limit, Peak }
 
 test "a plan is made only if its stretches bring the move within both limits" {
@@ -19,6 +20,29 @@ test "a plan isn't made if twelve figures would leave a drive off its mark" {
   limits = Limits { speed: 100_000_000, acceleration: 100_000_000 }
   expect Plan.new(move, Stretches { wagon: 300 }, limits) fails NoRounding {}
   expect Plan.new(move, Stretches { wagon: 400 }, limits) returns _
+}
+
+// The front of this wagon runs from 1 m to 3 m, towards a post.
+fn plan_towards(x: Int, stretch: Int) -> Plan {
+  wagon = cue_of(0, 0, [(1000, 2000), (1000, 0)])
+  move = Move { revolve: standing_at(0), wagon, deck: Deck { length: 2.0, width: 1.0 } }
+  post = Piece { name: "post", from: Spot { x, y: 0 }, to: Spot { x, y: 0 }, clearance: 300 }
+  Plan(
+    move,
+    Stretches { wagon: stretch },
+    Limits { speed: 9000, acceleration: 9000, scenery: [post] },
+  )
+}
+
+test "a plan is made only if the wagon keeps its clearance" {
+  stretch = each(100, 300)
+  expect plan_towards(3299, stretch) fails TooClose { piece: 0, .. }
+  expect plan_towards(3300, stretch).gaps == [Gap { reading: 0.3e9, time: 2000 * stretch }]
+}
+
+test "a speed gets more figures if rounding it would carry the wagon inside the clearance" {
+  expect plan_towards(3301, 300).printed.wagon.speeds[1].digits == 66_667
+  expect plan_towards(3300, 300).printed.wagon.speeds[1].digits == 6_666_666_667
 }
 
 type Slower = Int where 101 <= it <= 300

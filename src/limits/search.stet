@@ -6,6 +6,7 @@ pub module
 
 import motion/move { Drive, Move }
 import profiles/cue { Stretch, Ticks, unstretched }
+import ./gaps { TooClose, is_clear_at }
 import ./peaks { Limits, Peak, Peaks, as_reading, is_within_at }
 import ./plan { OverLimit, Plan, Stretches, is_within, stretch_move }
 
@@ -68,8 +69,10 @@ fn comes_before(a: Candidate, b: Candidate) -> Bool {
 }
 
 // A point in one cue at which an earlier candidate broke a limit. The next one very likely breaks
-// it there too, and one sample is then enough to reject it.
-data Suspect { drive: Drive, elapsed: Ticks, length: Ticks } where 0 <= elapsed < length
+// it there too, and one sample is then enough to reject it. `piece` is the index of the scenery
+// that was too close, or none if a corner was over a limit.
+data Suspect { drive: Drive, elapsed: Ticks, length: Ticks, piece: Size? }
+  where 0 <= elapsed < length
 
 fn Suspect.time_in(self, move: Move) -> Ticks {
   claim move.start() <= result < move.end()
@@ -78,40 +81,63 @@ fn Suspect.time_in(self, move: Move) -> Ticks {
   cue.start() + Int(i128(@elapsed) * cue.length() / @length)
 }
 
+fn Suspect.is_guilty(self, move: Move, limits: Limits) -> Bool {
+  claim if is_always_within(move, limits) { not result }
+
+  time = @time_in(move)
+  match @piece {
+    some(index) => not is_clear_at(move, time, limits.scenery[index])
+    none => not is_within_at(move, time, limits)
+  }
+}
+
 // The most recently useful comes first. How many are kept affects only the search's speed.
 type Suspects { recent: List<Suspect> = [] }
 const suspects_kept = 32
 
-// No corner is over a limit at any tick of the move, whether or not the full check samples it.
+// No corner is over a limit at any tick of the move, and no piece is too close, whether or not the
+// full check samples it.
 pub spec fn is_always_within(move: Move, limits: Limits) -> Bool {
   opaque
-  every time in move.start()..move.end() { is_within_at(move, time, limits) }
+  every time in move.start()..move.end() {
+    is_within_at(move, time, limits)
+      and every piece in limits.scenery { is_clear_at(move, time, piece) }
+  }
 }
 
 fn Suspects.convict(edit self, move: Move, limits: Limits) -> Bool {
   claim if is_always_within(move, limits) { not result }
 
-  found = @recent.find_where(suspect => not is_within_at(move, suspect.time_in(move), limits))
-    else return false
+  found = @recent.find_where(suspect => suspect.is_guilty(move, limits)) else return false
   @recent.insert(0, @recent.remove(found))
   true
 }
 
-fn Suspects.add(edit self, move: Move, peak: Peak) {
-  time = min(peak.time, peak.phase.end - 1)  // A phase's end belongs to the next one.
+fn Suspects.add(edit self, move: Move, time: Ticks, piece: Size?) {
   for drive in Drive.all {
     cue = move.cue(drive)
     if cue.start() <= time < cue.end() {
-      @recent.insert(0, Suspect { drive, elapsed: time - cue.start(), length: cue.length() })
+      @recent.insert(0, Suspect { drive, elapsed: time - cue.start(), length: cue.length(), piece })
     }
   }
 
   @recent.truncate(suspects_kept)
 }
 
+fn Suspects.add_peak(edit self, move: Move, peak: Peak) {
+  @add(move, min(peak.time, peak.phase.end - 1), none)  // A phase's end belongs to the next one.
+}
+
+fn Suspects.add_piece(edit self, move: Move, close: TooClose) {
+  // The wagon is often nearest where a cue leaves it, and a cue's end isn't one of its ticks.
+  @add(move, max(close.time - 1, move.start()), close.piece)
+}
+
 fn Suspects.learn(edit self, move: Move, peaks: Peaks, limits: Limits) {
-  if peaks.speed.reading > as_reading(limits.speed) { @add(move, peaks.speed) }
-  if peaks.acceleration.reading > as_reading(limits.acceleration) { @add(move, peaks.acceleration) }
+  if peaks.speed.reading > as_reading(limits.speed) { @add_peak(move, peaks.speed) }
+  if peaks.acceleration.reading > as_reading(limits.acceleration) {
+    @add_peak(move, peaks.acceleration)
+  }
 }
 
 // These stretches give a plan, and one that's within the limits between its samples too.
@@ -140,6 +166,7 @@ fn attempt(entered: Move, stretches: Stretches, limits: Limits, edit suspects: S
 
   Plan(entered, stretches, limits) catch refusal {
     if refusal is OverLimit(over) { suspects.learn(move, over.peaks, limits) }
+    if refusal is TooClose(close) { suspects.add_piece(move, close) }
     return none
   }
 }

@@ -1,7 +1,8 @@
-import motion/move { Deck }
+import motion/move { Corner, Deck }
 import motion/samples { Sketch, cue_of, move_of, standing_at }
+import ./gaps { Piece, Spot }
 import ./peaks { Limit, find_peaks }
-import ./plan { peaks_of }
+import ./plan { gaps_of, peaks_of }
 
 const deck = Deck { length: 2.0, width: 1.0 }
 
@@ -189,5 +190,61 @@ test "both cues get the least stretch for limits far below their peaks" {
   move = Move { revolve, wagon: cue_of(200, -3000, [(20_000, 600), (20_000, 0)]), deck }
   limits = Limits { speed: 550, acceleration: 20 }
   expect stretches_for(move, limits) == (2270, 134)
+  expect_least(move, limits, Drive.all)
+}
+
+fn post(x: Int, y: Int, clearance: Limit) -> Piece {
+  Piece { name: "post", from: Spot { x, y }, to: Spot { x, y }, clearance }
+}
+
+// Limits in which only the scenery matters.
+fn among(take scenery: List<Piece>, stretch: Int) -> Limits {
+  Limits { speed: 900_000, acceleration: 900_000, stretch, scenery }
+}
+
+fn is_clear_when(move: Move, stretches: Stretches, limits: Limits) -> Bool {
+  gaps = gaps_of(stretch_move(move, stretches), limits)
+  every index, piece in limits.scenery { not piece.is_too_close(gaps[index]) }
+}
+
+test "a move that's slow enough is stretched to clear a post, though more stretch would hit it" {
+  // The wagon goes 2 m out and back while the revolve makes a half turn, past two posts.
+  revolve = cue_of(0, 0, [(1000, 18_000), (9000, 18_000), (1000, 0)])
+  wagon = cue_of(0, 0, [(1000, 2000), (2000, -2000), (1000, 0)])
+  move = Move { revolve, wagon, deck }
+  limits = among([post(2500, 1000, 100), post(-1800, 1800, 100)], 500)
+  expect not is_clear_when(move, Stretches {}, limits)
+  expect not is_clear_when(move, Stretches { wagon: 400 }, limits)
+  expect stretches_for(move, limits, [:wagon]) == (100, 179)
+  expect_least(move, limits, each([Drive.wagon], [Drive.revolve]))
+}
+
+test "there's no plan if the wagon starts or ends too close" {
+  x = each(-1299, 2299)
+  expect stretches_for(dash(), among([post(x, 0, 300)], 120)) is none
+  expect stretches_for(dash(), among([post(x, 0, 299)], 120)) == (100, 100)
+}
+
+type Around = Int where 0 <= it < 100
+
+// Returns a post that's just off a corner of the wagon as entered, this far through the move.
+fn post_beside(move: Move, percent: Around, corner: Corner) -> Piece {
+  time = move.start() + (move.end() - move.start()) * percent / 100
+  wider = Deck { length: move.deck.length + 0.1, width: move.deck.width + 0.1 }
+  spot = move.phase_from(time).pose_after(0.0).corner(wider, corner).position * 1000.0
+  post(spot.x.to_int_clamped(), spot.y.to_int_clamped(), 75)
+}
+
+test "among scenery, no better pair is clear, and there's no plan only if none is" (
+  revolve: Sketch,
+  wagon: Sketch,
+  speed_share: Share,
+  percent: Around,
+  corner: Corner,
+) {
+  set_time_limit(120s)
+  move = move_of(revolve, wagon)
+  scenery: List<Piece> = [post(20_000, 0, 75), post_beside(move, percent, corner)]
+  limits = Limits { ..limits_at(move, speed_share + 40, 200), stretch: 125, scenery }
   expect_least(move, limits, Drive.all)
 }
