@@ -2,8 +2,9 @@
 pub module
 
 import unicode
+import limits/gaps { Gap, Piece, first_too_close }
 import limits/peaks { Limit, Limits, Peak, Peaks, as_reading }
-import limits/plan { Plan, peaks_of }
+import limits/plan { Plan, gaps_of, peaks_of }
 import motion/move { Drive, Move }
 import profiles/cue { units, unstretched }
 import ./figures
@@ -29,7 +30,12 @@ fn Finding.cells(self) -> List<Text> {
 
 fn indented(lines: Str) -> Text { lines.lines().map(line => "  {line}\n").join("") }
 
-fn verdict(title: Str, peaks: Peaks, limits: Limits) -> Text {
+fn gap_line(piece: Piece, gap: Gap) -> Text {
+  warning = if piece.is_too_close(gap) { " TOO CLOSE." } else { "" }
+  "  Gap to {piece.name}: {figures.gap(gap.reading)} m at {figures.rough_ms(gap.time)} ms.{warning}\n"
+}
+
+fn verdict(title: Str, peaks: Peaks, gaps: [Gap], limits: Limits) -> Text {
   speed = Finding { name: "speed", unit: "m/s", peak: peaks.speed, limit: limits.speed }
   acceleration = Finding {
     name: "acceleration",
@@ -45,12 +51,17 @@ fn verdict(title: Str, peaks: Peaks, limits: Limits) -> Text {
   )
 
   worst = if acceleration.percent() > speed.percent() { acceleration } else { speed }
-  standing = if peaks.are_within(limits) { "within the limits" } else { "OVER THE LIMITS" }
-  "{title}: {standing}\n{indented(findings)}"
+  is_within = peaks.are_within(limits) and first_too_close(gaps, limits.scenery) is none
+  standing = if is_within { "within the limits" } else { "OVER THE LIMITS" }
+  var text = "{title}: {standing}\n{indented(findings)}"
     + "  Worst: {worst.name} at {figures.ms(worst.peak.time)} ms, at the {worst.peak.corner.label} corner.\n"
+  for index, piece in limits.scenery { text.add(gap_line(piece, gaps[index])) }
+  text
 }
 
-fn as_entered(move: Move, limits: Limits) -> Text { verdict("As entered", peaks_of(move), limits) }
+fn as_entered(move: Move, limits: Limits) -> Text {
+  verdict("As entered", peaks_of(move), gaps_of(move, limits), limits)
+}
 
 fn proposal(plan: Plan, drive: Drive) -> Text {
   entered = plan.entered.cue(drive)
@@ -69,7 +80,7 @@ pub fn of_plan(plan: Plan) -> Text {
   var sections: List<Text> = [as_entered(plan.entered, plan.limits)]
   if plan.planned.is_stretched() {
     sections.push("Proposal\n" + Drive.all.map(drive => proposal(plan, drive)).join(""))
-    sections.push(verdict("As planned", plan.peaks, plan.limits))
+    sections.push(verdict("As planned", plan.peaks, plan.gaps, plan.limits))
   }
 
   sections.push("Timeline\n" + indented(timeline(plan)))

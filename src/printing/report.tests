@@ -1,6 +1,7 @@
 // A plain model of the stage, which runs a printed plan as the operators would. It shares no code
 // with the planner, and measures the corners' motion in two ways: by differences of their
 // positions, and by the textbook formulas, which are exact enough to see a billionth.
+import limits/gaps { Spot }
 import limits/plan { Stretches, stretch_move }
 import limits/search { least_stretch }
 import motion/move { Deck }
@@ -211,4 +212,67 @@ test "a peak that's barely over its limit isn't printed as 100%" {
   expect findings(1000, 500).contains("speed (m/s) 1.000 1.000 100%")
   expect findings(999, 500).starts_with("As entered: OVER THE LIMITS")
   expect findings(999, 500).contains("speed (m/s) 1.000 0.999 101%")
+}
+
+fn post(name: Str, x: Int, y: Int, clearance: Limit) -> Piece {
+  Piece { name, from: Spot { x, y }, to: Spot { x, y }, clearance }
+}
+
+test "each piece gets a line, and one that's too close puts the move over the limits" {
+  // The front comes to rest at 3 m, after 4050 ms.
+  wagon = cue_of(50, 0, [(2000, 1000), (2000, 0)])
+  move = Move { revolve: standing_at(0), wagon, deck: square }
+  limits = Limits { speed: 1000, acceleration: 500, scenery: [post("b", 3305, 0, 305)] }
+  expect as_entered(move, limits).starts_with("As entered: within the limits")
+
+  report =
+    as_entered(move, Limits { ..limits, scenery: limits.scenery + [post("a", 0, 1304, 305)] })
+  expect report.starts_with("As entered: OVER THE LIMITS")
+  expect report.lines().last_items(3) == [
+    "  Worst: speed at 2050 ms, at the front left corner.",
+    "  Gap to b: 0.30 m at 4100 ms.",
+    "  Gap to a: 0.30 m at 0 ms. TOO CLOSE.",
+  ]
+}
+
+// Returns how near the wagon comes to a post, at 4,001 moments of the printed timeline.
+fn printed_gap(plan: Plan, post: Spot) -> F64 {
+  (revolve, wagon) = read_timeline(plan)
+  (x, y) = (F64(post.x) / 1000.0, F64(post.y) / 1000.0)
+  var least = F64.infinity()
+  for moment in 0..=4000 {
+    time = max(revolve.stop, wagon.stop) * F64(moment) / 4000.0
+    angle = revolve.position(time).to_radians()
+    ahead = (x * angle.cos() + y * angle.sin() - wagon.position(time)).abs() - 1.2
+    beside = (y * angle.cos() - x * angle.sin()).abs() - 0.9
+    least = min(least, max(ahead, 0.0).hypot(max(beside, 0.0)))
+  }
+
+  least
+}
+
+type OnStage = Int where -60 <= it <= 60
+
+test "running the printed timeline keeps a clearance that some stretch only just meets" (
+  revolve: Sketch,
+  wagon: Sketch,
+  revolve_stretch: Slower,
+  wagon_stretch: Slower,
+  x: OnStage,
+  y: OnStage,
+) {
+  set_time_limit(120s)
+  move = move_of(revolve, wagon)
+  mast = post("mast", x * 100, y * 100, 1)
+  loose = Limits { speed: 900_000, acceleration: 900_000, stretch: 130, scenery: [mast] }
+  known = stretch_move(move, Stretches { revolve: revolve_stretch, wagon: wagon_stretch })
+
+  // The clearance is a hair under that move's gap, which leaves room for its rounded speeds.
+  clearance =
+    Limit.of(((gaps_of(known, loose)[0].reading - 1e3) / 1e6).to_int_clamped()) else return
+  limits = Limits { ..loose, scenery: [Piece { ..mast, clearance }] }
+  plan = least_stretch(move, limits, Drive.all) else panic("no plan")
+  expect printed_gap(plan, mast.from) >= F64(clearance) / 1000.0 - 1e-7
+  expect plan.planned.revolve.length() + plan.planned.wagon.length()
+    <= known.revolve.length() + known.wagon.length()
 }
