@@ -1,5 +1,6 @@
 // Reads a cue sheet, the text in which the engineer enters a move. README.md shows the format.
 import unicode
+import limits/gaps { Piece, Spot }
 import limits/peaks { Limit, Limits, StretchLimit }
 import motion/move { Deck, Drive, Move }
 import profiles/cue { Cue }
@@ -16,11 +17,17 @@ data BadLine { message: Text }
 table Heading        | form: Str {
   speed_limit        | "limit speed N m/s"
   acceleration_limit | "limit acceleration N m/s2"
+  clearance_limit    | "limit clearance N m"
   stretch_limit      | "limit stretch N%"
   wagon_size         | "wagon size N m long N m wide"
   revolve_cue        | "revolve cue at N ms from N deg"
   wagon_cue          | "wagon cue at N ms from N m"
 }
+
+const scenery_form = "scenery NAME from N m N m to N m N m"
+
+// In percent. It applies if the sheet has scenery and no stretch limit of its own.
+const stretch_among_scenery = 500
 
 type ThreePlaces = Decimal(3)
 
@@ -53,15 +60,19 @@ fn read_stretch_limit(word: Str) -> StretchLimit {
   fail BadLine { message: "'{word}' isn't a whole percentage from 100% to 1000%" }
 }
 
+fn read_spot(x: Str, y: Str) -> Spot { Spot { x: read_thousandths(x), y: read_thousandths(y) } }
+
 // A cue whose steps are still being read. `line` is that of its heading.
 data DraftCue { drive: Drive, line: Int, start: Ms, origin: Thousandths, profile: Profile }
 
 type Draft {
   speed: Limit? = none,
   acceleration: Limit? = none,
+  clearance: Limit? = none,
   stretch: StretchLimit? = none,
   deck: Deck? = none,
   cues: List<DraftCue> = [],
+  scenery: Map<Text, (Spot, Spot)> = Map(),  // by name, in the sheet's order
   seen: Set<Heading> = Set(),
 }
 
@@ -98,6 +109,18 @@ fn DraftCue.add_step(edit self, words: [Str]) {
   }
 }
 
+fn Draft.add_piece(edit self, name: Str, from: Spot, to: Spot) {
+  if not name.bytes.all(byte => byte.is_letter() or byte.is_digit() or byte == '-') {
+    fail BadLine { message: "'{name}' isn't a name of ASCII letters, digits or hyphens" }
+  }
+
+  if @scenery.has(name) {
+    fail BadLine { message: "this is a second piece of scenery named '{name}'" }
+  }
+
+  @scenery[name] = (from, to)
+}
+
 fn Draft.add_line(edit self, line: Int, words: [Str]) {
   match words {
     [] => {}
@@ -108,6 +131,10 @@ fn Draft.add_line(edit self, line: Int, words: [Str]) {
     ["limit", "acceleration", acceleration, "m/s2"] => {
       @note(:acceleration_limit)
       @acceleration = read_positive(acceleration)
+    }
+    ["limit", "clearance", clearance, "m"] => {
+      @note(:clearance_limit)
+      @clearance = read_positive(clearance)
     }
     ["limit", "stretch", stretch] => {
       @note(:stretch_limit)
@@ -121,6 +148,9 @@ fn Draft.add_line(edit self, line: Int, words: [Str]) {
       @begin_cue(:revolve, line, start, origin)
     ["wagon", "cue", "at", start, "ms", "from", origin, "m"] =>
       @begin_cue(:wagon, line, start, origin)
+    ["scenery", name, "from", from_x, "m", from_y, "m", "to", to_x, "m", to_y, "m"] =>
+      @add_piece(name, read_spot(from_x, from_y), read_spot(to_x, to_y))
+    ["scenery", ..] => fail BadLine { message: "expected '{scenery_form}'" }
     ["ramp" | "hold", ..] => {
       edit current = @cues.last() else fail BadLine { message: "a step has to follow a cue's line" }
       current.add_step(words) catch profile.TooLong(_) {
@@ -137,7 +167,7 @@ fn unknown_line(keyword: Str) -> BadLine {
     .map(heading => "'{heading.form}'")
   if forms.is_empty() {
     return BadLine {
-      message: "expected limit, wagon, revolve, ramp or hold, but found '{keyword}'",
+      message: "expected limit, scenery, wagon, revolve, ramp or hold, but found '{keyword}'",
     }
   }
 
@@ -160,6 +190,13 @@ fn Draft.finished_cue(self, drive: Drive) -> Cue {
   }
 }
 
+fn Draft.finished_scenery(self) -> List<Piece> {
+  if @scenery.is_empty() { return [] }
+
+  clearance = @clearance else fail missing(:clearance_limit)
+  @scenery.map((name, ends) => Piece { name, from: ends.0, to: ends.1, clearance })
+}
+
 // Only some editors start a new line at these.
 fn is_other_line_break(char: Char) -> Bool {
   char is '\r' | '\u{b}' | '\u{c}' | '\u{85}' | '\u{2028}' | '\u{2029}'
@@ -180,6 +217,7 @@ fn words_before_comment(line: Str) -> List<Str> {
 pub fn parse(text: Str) -> Sheet {
   // So a planned cue that's at 100% is the entered one.
   claim if succeeds { not result.move.is_stretched() }
+  claim if succeeds and result.limits.scenery.size > 0 { result.limits.stretch is not none }
 
   var draft = Draft {}
   for index, line in text.trim_prefix("\u{feff}").lines() {
@@ -191,8 +229,15 @@ pub fn parse(text: Str) -> Sheet {
   speed = draft.speed else fail missing(:speed_limit)
   acceleration = draft.acceleration else fail missing(:acceleration_limit)
   deck = draft.deck else fail missing(:wagon_size)
+  scenery = draft.finished_scenery()
+  stretch: StretchLimit? = if scenery.is_empty() {
+    draft.stretch
+  } else {
+    draft.stretch else stretch_among_scenery
+  }
+
   Sheet {
     move: Move { revolve: draft.finished_cue(:revolve), wagon: draft.finished_cue(:wagon), deck },
-    limits: Limits { speed, acceleration, stretch: draft.stretch },
+    limits: Limits { speed, acceleration, stretch, scenery },
   }
 }

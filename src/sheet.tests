@@ -81,12 +81,60 @@ test "a sheet reads back as it was written, in any order" (
   expect parse(parts.join("")) == Sheet { move: Move { revolve, wagon, deck }, limits }
 }
 
+test "scenery reads back as it was written, in the sheet's order, wherever its lines are" (
+  clearance: Limit,
+  ends: [(Spot, Spot); 3],
+  order: u64,
+) {
+  var lines = crossing.lines().map(line => Text(line)), rng = random.new(order)
+  var scenery = List<Piece>(), at = 0
+  for index, name in ["quay-2", "from", "Quay-2"] {
+    (from, to) = ends[index]
+    at += rng.below(lines.size + 1 - at)
+    lines.insert(
+      at,
+      "scenery {name} from {decimal(from.x)} m {decimal(from.y)} m to {decimal(to.x)} m {decimal(to.y)} m",
+    )
+    at += 1
+    scenery.push(Piece { name, from, to, clearance })
+  }
+
+  lines.insert(rng.below(lines.size + 1), "limit clearance {decimal(clearance)} m")
+  plain = parse(crossing)
+  expect parse(lines.join("\n"))
+    == Sheet { ..plain, limits: Limits { ..plain.limits, stretch: 500, scenery } }
+}
+
+const clearance_line = "limit clearance 0.3 m\n"
+const mast = "scenery mast from 1 m 5 m to 1 m 5 m\n"
+
+test "a clearance does nothing without scenery, and a stretch limit replaces the 500%" {
+  expect parse(clearance_line + crossing) == parse(crossing)
+  expect parse("{clearance_line}{mast}limit stretch 900%\n{crossing}").limits.stretch == 900
+}
+
+test "scenery needs one clearance above zero, and a name of its own" {
+  expect mistake_in(mast + crossing) == (none, "the sheet has no 'limit clearance N m' line")
+  expect mistake_in("limit clearance 0 m") == (1, "'0' has to be above 0")
+  expect mistake_in(clearance_line.repeat(2)) == (2, "this is a second 'limit clearance N m' line")
+  expect mistake_in(mast.repeat(2)) == (2, "this is a second piece of scenery named 'mast'")
+
+  name = each("tall_mast", "mât", "mast.")
+  expect mistake_in(mast.replace("mast", name))
+    == (1, "'{name}' isn't a name of ASCII letters, digits or hyphens")
+  expect mistake_in(mast.replace("mast", each("tall mast", "")))
+    == (1, "expected 'scenery NAME from N m N m to N m N m'")
+}
+
 test "a wrong unit is refused" {
   expect mistake_after("15 deg/s", each("15 rpm", "15 m/s", "15"))
     == (7, "expected 'ramp N ms to N deg/s' or 'hold N ms'")
   expect mistake_after("8000 ms", "8 s") == (13, "expected 'ramp N ms to N m/s' or 'hold N ms'")
   expect mistake_after("1 m/s", "1 ft/s")
-    == (2, "expected 'limit speed N m/s' or 'limit acceleration N m/s2' or 'limit stretch N%'")
+    == (
+      2,
+      "expected 'limit speed N m/s' or 'limit acceleration N m/s2' or 'limit clearance N m' or 'limit stretch N%'",
+    )
 }
 
 test "a number that's out of range, or that would have to be rounded, is refused" {
@@ -113,7 +161,7 @@ test "a line that's missing, repeated or out of place is refused" {
     == (11, "this is a second 'revolve cue at N ms from N deg' line")
   expect mistake_after("# Act", "hold 5 ms #") == (1, "a step has to follow a cue's line")
   expect mistake_after("# Act", "Act")
-    == (1, "expected limit, wagon, revolve, ramp or hold, but found 'Act'")
+    == (1, "expected limit, scenery, wagon, revolve, ramp or hold, but found 'Act'")
 }
 
 test "the stretch limit is one whole percentage from 100 to 1000" {
@@ -153,6 +201,7 @@ test "a cue that's empty, or that doesn't stop, is refused" {
 }
 
 test "a damaged sheet is read or refused, without a panic" (position: u16, noise: Text) {
-  at = Int(position) % crossing.size
-  _ = parse("{crossing[..at]}{noise}{crossing[at + 1..]}") catch _ { return }
+  text = each(Text(crossing), "{clearance_line}{mast}limit stretch 150%\n{crossing}")
+  at = Int(position) % text.size
+  _ = parse("{text[..at]}{noise}{text[at + 1..]}") catch _ { return }
 }
