@@ -1,6 +1,6 @@
 // Reads a cue sheet, the text in which the engineer enters a move. README.md shows the format.
 import unicode
-import limits/gaps { Piece, Spot }
+import limits/gaps { Piece, Spot, excess_of }
 import limits/peaks { Limit, Limits, StretchLimit }
 import motion/move { Deck, Drive, Move }
 import profiles/cue { Cue }
@@ -236,8 +236,10 @@ pub fn parse(text: Str) -> Sheet {
     draft.stretch else stretch_among_scenery
   }
 
-  Sheet {
-    move: Move { revolve: draft.finished_cue(:revolve), wagon: draft.finished_cue(:wagon), deck },
-    limits: Limits { speed, acceleration, stretch, scenery },
+  move = Move { revolve: draft.finished_cue(:revolve), wagon: draft.finished_cue(:wagon), deck }
+  if not scenery.is_empty() and excess_of(move) is some(excess) {
+    fail Mistake { line: none, message: "scenery can't be checked if {excess.message}" }
   }
+
+  Sheet { move, limits: Limits { speed, acceleration, stretch, scenery } }
 }

@@ -126,6 +126,13 @@ test "scenery needs one clearance above zero, and a name of its own" {
     == (1, "expected 'scenery NAME from N m N m to N m N m'")
 }
 
+test "a move that's too large for scenery is refused only if there is some" {
+  long_run = crossing.replace("hold 8000", "hold 800000")
+  expect parse(clearance_line + long_run) returns _
+  expect mistake_in(clearance_line + mast + long_run)
+    == (none, "scenery can't be checked if the wagon travels over 100 m")
+}
+
 test "a wrong unit is refused" {
   expect mistake_after("15 deg/s", each("15 rpm", "15 m/s", "15"))
     == (7, "expected 'ramp N ms to N deg/s' or 'hold N ms'")

@@ -8,9 +8,9 @@ import motion/floor { Vector }
 import motion/move { Deck, Move, Phase }
 import motion/shapes { Line }
 import motion/sweep { Place, bound_on_gap, place_after }
-import profiles/cue { Ticks, seconds, ticks_per_ms }
-import profiles/profile { Thousandths }
-import ./peaks { Limit, Reading, as_reading }
+import profiles/cue { Ticks, seconds, ticks_per_ms, units }
+import profiles/profile { Thousandths, travel_per_unit }
+import ./peaks { Limit, Reading, as_reading, reading }
 
 // A point on the floor, in millimetres.
 pub data Spot { x: Thousandths, y: Thousandths }
@@ -21,6 +21,23 @@ pub data Piece { name: Text, from: Spot, to: Spot, clearance: Limit }
 fn Spot.in_metres(self) -> Vector { Vector { x: F64(@x), y: F64(@y) } / 1000.0 }
 
 fn Piece.line(self) -> Line { Line { from: @from.in_metres(), to: @to.in_metres() } }
+
+// The work of measuring grows with a move's size, and so does the noise of floats.
+pub table Excess | message: Str {
+  turns          | "the revolve travels over 100 turns"
+  travel         | "the wagon travels over 100 m"
+  reach          | "a corner of the wagon gets over 100 m from the centre"
+}
+
+// Returns why the move is too large for its gaps to be measured. Stretching changes none of this.
+pub fn excess_of(move: Move) -> Excess? {
+  if move.revolve.profile.distance() > 100 * 360 * travel_per_unit { return :turns }
+  if move.wagon.profile.distance() > 100 * travel_per_unit { return :travel }
+
+  outer_end = units(move.wagon.farthest()) + move.deck.length / 2.0
+  if reading(Vector { x: outer_end, y: move.deck.width / 2.0 }) > 100e9 { return :reach }
+  none
+}
 
 // A gap is measured at most this many metres too long. That's far finer than a stage needs, so that
 // the nearest moment is placed well even where the gap barely changes. It has to stay above the

@@ -1,5 +1,6 @@
 import motion/move { Move }
 import motion/samples { Sketch, cue_of, move_of, standing_at }
+import profiles/cue { Cue }
 
 const deck = Deck { length: 2.0, width: 1.0 }
 
@@ -63,6 +64,33 @@ test "a brush that's over in less than a tick is seen" {
   revolve = cue_of(0, 0, [(1, 999_000_000), (1, 0)])
   move = Move { revolve, wagon: standing_at(90_000), deck: Deck { length: 0.001, width: 0.001 } }
   expect gap_to(move, post(0, 90_000)).reading == 0.0
+}
+
+fn excess_with(revolve: Cue, wagon: Cue) -> Excess? { excess_of(Move { revolve, wagon, deck }) }
+
+// Goes out and back, turning in the middle of a ramp. It travels 3 s at `speed` in all.
+fn out_and_back(origin: Int, speed: Int) -> Cue {
+  cue_of(0, origin, [(1000, speed), (4000, -speed), (1000, 0)])
+}
+
+test "a move may travel 100 turns and 100 m, counting both ways, and no more" {
+  way = each(1, -1)
+  expect excess_with(out_and_back(0, way * 12_000_000), standing_at(0)) is none
+  expect excess_with(out_and_back(0, way * 12_000_001), standing_at(0)) == :turns
+  expect excess_with(standing_at(0), out_and_back(0, way * 33_333)) is none
+  expect excess_with(standing_at(0), out_and_back(0, way * 33_334)) == :travel
+  expect excess_with(standing_at(0), cue_of(0, -way * 50_000, [(2000, way * 50_000), (2000, 0)]))
+    is none
+}
+
+test "a corner may get 100 m from the centre, and no further" {
+  // At the turn, or where it starts, the outer end is 96 m out.
+  way = each(1, -1)
+  wagon =
+    each(out_and_back(way * 80_000, way * 10_000), cue_of(0, way * 95_000, [(10, -way), (10, 0)]))
+  move = Move { revolve: standing_at(0), wagon, deck: Deck { length: 2.0, width: 56.0 } }
+  expect excess_of(move) is none
+  expect excess_of(Move { ..move, deck: Deck { length: 2.0, width: 56.001 } }) == :reach
 }
 
 // A plain model, which shares no geometry with the planner. The distance from the wagon to a point

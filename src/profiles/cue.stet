@@ -68,6 +68,18 @@ pub fn Cue.start_position(self) -> Position { @origin * (travel_per_unit / 1000)
 
 pub fn Cue.end_position(self) -> Position { @start_position() + @profile.travel }
 
+// The greatest distance from position zero, on either side.
+pub fn Cue.farthest(self) -> Position {
+  var farthest = @start_position().abs()
+  for segment in @profile.segments {
+    // The drive turns back only at the end of a first leg.
+    position = @start_position() + segment.travel_before + segment.first_leg()
+    farthest = max(farthest, position.abs())
+  }
+
+  farthest
+}
+
 // Returns this cue at a percentage of its entered length.
 pub fn Cue.stretched(self, stretch: Stretch) -> Cue {
   claim result.start() == @start() and result.end_position() == @end_position()

@@ -33,6 +33,12 @@ pub fn Segment.contains(self, time: Int) -> Bool { @start <= time < @end() }
 
 pub fn Segment.travel(self) -> Int { (@from_speed + @to_speed) * @duration }
 
+// The travel until the drive turns back, rounded toward zero, or all of it if it doesn't turn back.
+pub fn Segment.first_leg(self) -> Int {
+  if @from_speed.sign() * @to_speed.sign() >= 0 { return @travel() }
+  Int(i128(@from_speed * @from_speed) * @duration / (@from_speed - @to_speed))
+}
+
 pub type TooLong {}
 
 // A profile begins at rest, at time 0.
@@ -84,6 +90,13 @@ pub fn Profile.ramp(edit self, duration: SegmentMs, to_speed: Thousandths) {
 }
 
 pub fn Profile.hold(edit self, duration: SegmentMs) { @ramp(duration, @final_speed()) }
+
+// The travel in both directions together.
+pub fn Profile.distance(self) -> Int {
+  @segments.sum(
+    segment => segment.first_leg().abs() + (segment.travel() - segment.first_leg()).abs()
+  )
+}
 
 // Returns the index of the segment that contains the time, or none if it's outside the profile.
 pub fn Profile.find(self, time: Int) -> Size? {
