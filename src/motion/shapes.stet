@@ -6,7 +6,7 @@ import ./floor { Vector }
 // The two ends may be equal.
 pub data Line { from: Vector, to: Vector }
 
-fn Line.squared_distance_to(self, point: Vector) -> F64 {
+pub fn Line.squared_distance_to(self, point: Vector) -> F64 {
   along = @to - @from
   offset = point - @from
   reach = offset.dot(along)

@@ -30,32 +30,60 @@ pub fn place_after(phase: Phase, deck: Deck, seconds: F64) -> Place {
 
 // Returns a distance that the wagon doesn't come within, anywhere from one place to a later one. If
 // the wagon overlaps the line at the first place, it means nothing.
-//
+pub fn bound_on_gap(phase: Phase, from: Place, to: Place, line: Line) -> F64 {
+  ring = ring_swept(phase, from, to)
+  max(bound_by_ring(ring, line), bound_by_chords(phase, from, to, ring, line))
+}
+
+// The wagon keeps between these distances from the revolve's centre, however far it turns.
+data Ring { inner: F64, outer: F64 }
+
+fn turns_back(wagon: DriveState, from: Place, to: Place) -> Bool {
+  speed_after(wagon, from.seconds) * speed_after(wagon, to.seconds) < 0.0
+}
+
+fn ring_swept(phase: Phase, from: Place, to: Place) -> Ring {
+  wagon = phase.wagon
+  turn_at = if turns_back(wagon, from, to) { -wagon.speed / wagon.acceleration } else { to.seconds }
+  first = position_after(wagon, from.seconds)
+  turn = position_after(wagon, turn_at)
+  last = position_after(wagon, to.seconds)
+  (low, high) = (min(first, min(turn, last)), max(first, max(turn, last)))
+  half = from.wagon.half
+  Ring {
+    inner: max(low, -high) - half.x,
+    outer: Vector { x: max(high, -low) + half.x, y: half.y }.length(),
+  }
+}
+
+// This settles many turns at once, for a line that's wholly outside the ring or inside it.
+fn bound_by_ring(ring: Ring, line: Line) -> F64 {
+  nearest = line.squared_distance_to(Vector { x: 0.0, y: 0.0 }).sqrt()
+  farthest = max(line.from.length(), line.to.length())
+  max(nearest - ring.outer, ring.inner - farthest)
+}
+
+fn top_speed(drive: DriveState, from: Place, to: Place) -> F64 {
+  max(speed_after(drive, from.seconds).abs(), speed_after(drive, to.seconds).abs())
+}
+
 // The two are nearest at a corner of the wagon or at an end of the line. So this follows each
 // corner over the floor, and each end as it's seen from the wagon. A point whose acceleration is
 // at most a strays from the chord of its path by at most a·t²/8, in t seconds. The answer is
 // therefore too short by an amount that falls with the square of the time between the places.
-pub fn bound_on_gap(phase: Phase, from: Place, to: Place, line: Line) -> F64 {
+fn bound_by_chords(phase: Phase, from: Place, to: Place, ring: Ring, line: Line) -> F64 {
   stray = (to.seconds - from.seconds) * (to.seconds - from.seconds) / 8.0
-  turn = max(
-    speed_after(phase.revolve, from.seconds).abs(),
-    speed_after(phase.revolve, to.seconds).abs(),
-  ).to_radians()
+  turn = top_speed(phase.revolve, from, to).to_radians()
 
   // The acceleration that turning gives a point, for each metre that it is from the centre.
   swing = phase.revolve.acceleration.abs().to_radians() + turn * turn
 
   // On a still revolve, a wagon that doesn't turn back keeps exactly to the chords.
-  from_speed = speed_after(phase.wagon, from.seconds)
-  to_speed = speed_after(phase.wagon, to.seconds)
-  is_straight = swing == 0.0 and from_speed * to_speed >= 0.0
+  is_straight = swing == 0.0 and not turns_back(phase.wagon, from, to)
   push = if is_straight { 0.0 } else { phase.wagon.acceleration.abs() }
 
-  reach = max(from.wagon.centre.length(), to.wagon.centre.length())
-    + push * stray
-    + from.wagon.half.length()
-  coriolis = 2.0 * turn * max(from_speed.abs(), to_speed.abs())
-  corner_stray = (push + coriolis + reach * swing) * stray
+  coriolis = 2.0 * turn * top_speed(phase.wagon, from, to)
+  corner_stray = (push + coriolis + ring.outer * swing) * stray
 
   var least = F64.infinity()
   target = line.as_rectangle()

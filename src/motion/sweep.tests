@@ -71,3 +71,16 @@ test "on a still revolve the bound is exact, unless the wagon turns back" {
   turning = Move { ..stopping, wagon: cue_of(0, 0, [(1000, 1000), (4000, -1000), (1000, 0)]) }
   expect second_bound(turning, wall) <= 0.5
 }
+
+test "the bound is exact over many turns, for a post outside the wagon's ring or inside it" {
+  // The wagon's inner end is 2 m out, and its outer corners are 5 m out.
+  revolve = cue_of(0, 0, [(1000, 360_000), (50_000, 360_000), (1000, 0)])
+  move = Move {
+    revolve,
+    wagon: standing_at(each(3000, -3000)),
+    deck: Deck { length: 2.0, width: 6.0 },
+  }
+
+  post = Vector { x: 0.0, y: each(1.5, 5.5) }
+  expect second_bound(move, Line { from: post, to: post }) == 0.5
+}
