@@ -4,6 +4,8 @@
 // halved again and again, but only where the wagon could still be nearer than it's been seen to be.
 pub module
 
+part proofs/gaps
+
 import motion/floor { Vector }
 import motion/move { Deck, Move, Phase }
 import motion/shapes { Line }
@@ -44,12 +46,10 @@ pub fn excess_of(move: Move) -> Excess? {
 // noise of floats on the farthest scenery, about 1e-9, or the halving wouldn't end.
 const precision = 1e-8
 
-// The gap, in metres, this many seconds into one of the phases.
-data Approach { phase: Size, seconds: F64, metres: F64 }
+type Metres = F64 where it >= 0.0
 
-fn approach(phase: Size, place: Place, line: Line) -> Approach {
-  Approach { phase, seconds: place.seconds, metres: place.wagon.distance_to(line) }
-}
+// The gap, this many seconds into one of the phases.
+data Approach { phase: Size, seconds: F64, metres: Metres }
 
 // The last tick at or before it.
 fn Approach.time(self, phases: [Phase]) -> Ticks {
@@ -58,22 +58,34 @@ fn Approach.time(self, phases: [Phase]) -> Ticks {
 }
 
 // A part of one of the phases, in which the gap is never under `bound`.
-data Span { phase: Size, from: Place, to: Place, bound: F64 }
+data Span { phase: Size, from: Place, to: Place, bound: Metres }
 
 fn span_between(phases: [Phase], phase: Size, from: Place, to: Place, line: Line) -> Span {
   Span { phase, from, to, bound: max(bound_on_gap(phases[phase], from, to, line), 0.0) }
 }
 
 fn whole_phase(phases: [Phase], phase: Size, deck: Deck, line: Line) -> Span {
+  claim is_span_of(result, phases, deck, line) and result.phase == phase
+  claim every elapsed: F64 {
+    if is_moment(phases, phase, elapsed) { result.holds(phase, elapsed) }
+  }
+
   whole = phases[phase]
   end = place_after(whole, deck, seconds(whole.end - whole.start))
   span_between(phases, phase, place_after(whole, deck, 0.0), end, line)
 }
 
-// Returns none if no float lies between its ends.
-fn Span.halves(self, phases: [Phase], deck: Deck, line: Line) -> (Span, Span)? {
+fn Span.halves(self, phases: [Phase], deck: Deck, line: Line) -> (Span, Span) {
+  proved require is_span_of(self, phases, deck, line)
+  claim is_span_of(result.0, phases, deck, line) and is_span_of(result.1, phases, deck, line)
+  claim result.0.phase == @phase and result.1.phase == @phase
+  claim result.0.from.seconds == @from.seconds and result.1.to.seconds == @to.seconds
+  claim result.0.to.seconds == result.1.from.seconds
+
   halfway = (@from.seconds + @to.seconds) / 2.0
-  if not (@from.seconds < halfway < @to.seconds) { return none }
+  if not (@from.seconds < halfway < @to.seconds) {
+    panic("a bound closes in before floats run out")
+  }
 
   middle = place_after(phases[@phase], deck, halfway)
   (
@@ -82,27 +94,115 @@ fn Span.halves(self, phases: [Phase], deck: Deck, line: Line) -> (Span, Span)? {
   )
 }
 
+fn Span.first(self, line: Line) -> Approach {
+  Approach { phase: @phase, seconds: @from.seconds, metres: @from.wagon.distance_to(line) }
+}
+
+fn Span.last(self, line: Line) -> Approach {
+  Approach { phase: @phase, seconds: @to.seconds, metres: @to.wagon.distance_to(line) }
+}
+
 fn is_more_promising(a: Span, b: Span) -> Bool { a.bound < b.bound }
+
+fn enqueue(edit open: Heap<Span>, span: Span) {
+  proved require is_heap(open.items(), is_more_promising)
+  claim is_heap(open.items(), is_more_promising)
+  claim every waiting in open.items() {
+    identical(waiting, span) or any before in (old open).items() { identical(before, waiting) }
+  }
+
+  claim every phase: Int {
+    every elapsed: F64 {
+      if span.holds(phase, elapsed) or is_open((old open).items(), phase, elapsed) {
+        is_open(open.items(), phase, elapsed)
+      }
+    }
+  }
+
+  open.push(span, is_more_promising)
+}
+
+fn dequeue(edit open: Heap<Span>) -> Span? {
+  proved require is_heap(open.items(), is_more_promising)
+  claim is_heap(open.items(), is_more_promising)
+  claim if result is none { (old open).items().size == 0 }
+  claim every waiting in open.items() {
+    any before in (old open).items() { identical(before, waiting) }
+  }
+
+  claim if result is some(span) {
+    identical(span, (old open).items()[0])
+      and every before in (old open).items() { before.bound >= span.bound }
+  }
+
+  claim if result is some(span) {
+    every before in (old open).items() {
+      identical(before, span) or any waiting in open.items() { identical(before, waiting) }
+    }
+  }
+
+  open.pop(is_more_promising)
+}
 
 fn nearer(a: Approach, b: Approach) -> Approach {
   if b.metres < a.metres { b } else { a }
 }
 
+// Every moment of the move is in a span whose bound is within `precision` of `metres`, or above
+// it.
+spec fn is_searched(phases: [Phase], deck: Deck, line: Line, metres: F64) -> Bool {
+  every phase in 0..phases.size {
+    every elapsed: F64 {
+      if is_moment(phases, phase, elapsed) {
+        is_settled(phases, phase, elapsed, deck, line, metres)
+      }
+    }
+  }
+}
+
 // Returns the nearest approach, unless the wagon keeps `enough` metres away. Then any will do.
-fn nearest(phases: [Phase], deck: Deck, line: Line, enough: F64) -> Approach {
-  var best = approach(0, place_after(phases[0], deck, 0.0), line), open = Heap<Span>()
+fn nearest(phases: [Phase], deck: Deck, line: Line, enough: Metres) -> Approach {
+  claim is_approach_of(result, phases, deck, line)
+  claim is_searched(phases, deck, line, min(result.metres, enough))
+
+  var best = whole_phase(phases, 0, deck, line).first(line), open = Heap<Span>()
   for phase in 0..phases.size {
+    invariant is_heap(open.items(), is_more_promising)
+    invariant is_approach_of(best, phases, deck, line)
+    invariant every waiting in open.items() { is_span_of(waiting, phases, deck, line) }
+    invariant covers(open.items(), phases, phase)
+
     span = whole_phase(phases, phase, deck, line)
-    best = nearer(best, approach(phase, span.to, line))
-    if span.bound < min(best.metres, enough) - precision { open.push(span, is_more_promising) }
+    best = nearer(best, span.last(line))
+    enqueue(edit open, span)
   }
 
-  while open.pop(is_more_promising) is some(span) {
+  while dequeue(edit open) is some(span) {
+    invariant is_heap(open.items(), is_more_promising)
+    invariant is_approach_of(best, phases, deck, line)
+    invariant every waiting in open.items() { is_span_of(waiting, phases, deck, line) }
+    invariant covers(open.items(), phases, phases.size)
+
+    prove every phase in 0..phases.size {
+      every elapsed: F64 {
+        if is_moment(phases, phase, elapsed) {
+          span.holds(phase, elapsed) or is_open(open.items(), phase, elapsed)
+        }
+      }
+    }
+
+    prove every waiting in open.items() { waiting.bound >= span.bound }
     if span.bound >= min(best.metres, enough) - precision { break }
-    (early, late) = span.halves(phases, deck, line) else continue
-    best = nearer(best, approach(span.phase, early.to, line))
-    open.push(early, is_more_promising)
-    open.push(late, is_more_promising)
+    (early, late) = span.halves(phases, deck, line)
+    prove every phase: Int {
+      every elapsed: F64 {
+        if span.holds(phase, elapsed) { early.holds(phase, elapsed) or late.holds(phase, elapsed) }
+      }
+    }
+
+    best = nearer(best, early.last(line))
+    enqueue(edit open, early)
+    enqueue(edit open, late)
   }
 
   best
@@ -113,12 +213,14 @@ fn first_as_near(phases: [Phase], deck: Deck, line: Line, best: Approach) -> App
   for phase in 0..=best.phase {
     var pending: List<Span> = [whole_phase(phases, phase, deck, line)]
     while pending.pop() is some(span) {
+      invariant every waiting in pending { is_span_of(waiting, phases, deck, line) }
+
       // The two levels differ, so that a gap which stays at one of them isn't halved for ever.
-      start = approach(phase, span.from, line)
+      start = span.first(line)
       if start.metres <= best.metres + 2.0 * precision { return start }
       if span.bound > best.metres + precision { continue }
 
-      (early, late) = span.halves(phases, deck, line) else continue
+      (early, late) = span.halves(phases, deck, line)
       pending.push(late)
       pending.push(early)
     }
@@ -148,11 +250,39 @@ fn gap_reading(metres: F64) -> Reading { (metres * 1e9).round() }
 
 pub fn Piece.is_too_close(self, gap: Gap) -> Bool { gap.reading < as_reading(@clearance) }
 
+// At no moment is the gap under the clearance, to nine decimals.
+pub spec fn is_always_clear(phases: [Phase], deck: Deck, piece: Piece) -> Bool {
+  opaque
+  every approach: Approach {
+    if is_approach_of(approach, phases, deck, piece.line()) {
+      (approach.metres * 1e9).round() >= F64(piece.clearance * 1_000_000)
+    }
+  }
+}
+
+// Every moment is in a span whose bound is no more than about 0.001 mm inside the clearance.
+pub spec fn is_shown_clear(phases: [Phase], deck: Deck, piece: Piece) -> Bool {
+  opaque
+  is_searched(phases, deck, piece.line(), F64(piece.clearance) / 1000.0 - 1e-6)
+}
+
 pub fn measure_gap(phases: [Phase], deck: Deck, piece: Piece) -> Gap {
   require phases.size > 0
 
+  // It's the gap at some moment, so it's never too short, and no moment was left out.
+  claim any approach: Approach {
+    is_approach_of(approach, phases, deck, piece.line())
+      and result.reading == (approach.metres * 1e9).round()
+      and is_searched(phases, deck, piece.line(), approach.metres)
+  }
+
+  claim if is_always_clear(phases, deck, piece) { not piece.is_too_close(result) }
+  claim if not piece.is_too_close(result) { is_shown_clear(phases, deck, piece) }
+
   line = piece.line()
   best = nearest(phases, deck, line, enough: F64.infinity())
+  proof nearest_decides(best, F64.infinity(), phases, deck, piece)
+  prove identical(min(best.metres, F64.infinity()), best.metres)
   first = first_as_near(phases, deck, line, best)
   time = end_of_closing(phases[first.phase], first.time(phases), deck, line)
   Gap { reading: gap_reading(best.metres), time }
@@ -161,6 +291,14 @@ pub fn measure_gap(phases: [Phase], deck: Deck, piece: Piece) -> Gap {
 // There's one for each piece, in the same order.
 pub fn measure_gaps(phases: [Phase], deck: Deck, scenery: [Piece]) -> List<Gap> {
   require phases.size > 0
+  claim result.size == scenery.size
+  claim every i, piece in scenery {
+    if is_always_clear(phases, deck, piece) { not piece.is_too_close(result[i]) }
+  }
+
+  claim every i, piece in scenery {
+    if not piece.is_too_close(result[i]) { is_shown_clear(phases, deck, piece) }
+  }
 
   scenery.map(piece => measure_gap(phases, deck, piece))
 }
@@ -170,6 +308,9 @@ pub data TooClose { piece: Size, time: Ticks }
 
 // Takes the gaps that `measure_gaps` gave for this scenery.
 pub fn first_too_close(gaps: [Gap], scenery: [Piece]) -> TooClose? {
+  require gaps.size == scenery.size
+  claim (result is none) == every i, piece in scenery { not piece.is_too_close(gaps[i]) }
+
   for index, piece in scenery {
     if piece.is_too_close(gaps[index]) { return TooClose { piece: index, time: gaps[index].time } }
   }
@@ -180,9 +321,17 @@ pub fn first_too_close(gaps: [Gap], scenery: [Piece]) -> TooClose? {
 // This is quicker than measuring, since it doesn't ask how far outside its clearance a piece is.
 pub fn find_too_close(phases: [Phase], deck: Deck, scenery: [Piece]) -> TooClose? {
   require phases.size > 0
+  claim if every piece in scenery { is_always_clear(phases, deck, piece) } { result is none }
+  claim if result is none {
+    every piece in scenery { is_shown_clear(phases, deck, piece) }
+  }
 
   for index, piece in scenery {
-    best = nearest(phases, deck, piece.line(), enough: F64(piece.clearance) / 1000.0)
+    invariant every done in scenery[..index] { is_shown_clear(phases, deck, done) }
+
+    enough = F64(piece.clearance) / 1000.0
+    best = nearest(phases, deck, piece.line(), enough)
+    proof nearest_decides(best, enough, phases, deck, piece)
     gap = Gap { reading: gap_reading(best.metres), time: best.time(phases) }
     if piece.is_too_close(gap) { return TooClose { piece: index, time: gap.time } }
   }

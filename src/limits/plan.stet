@@ -5,7 +5,9 @@ import motion/move { Move }
 import motion/rounded_move { RoundedMove }
 import profiles/cue { Cue, Stretch, unstretched }
 import profiles/rounded { Figures, fewest_figures, is_on_its_marks, most_figures }
-import ./gaps { Gap, find_too_close, first_too_close, measure_gaps }
+import ./gaps {
+  Gap, find_too_close, first_too_close, is_always_clear, is_shown_clear, measure_gaps,
+}
 import ./peaks {
   Limits, Peaks, Verdict, check_phases, check_roughly, find_peaks, intervals_per_phase,
   samples_are_within,
@@ -24,6 +26,15 @@ pub fn stretch_move(move: Move, stretches: Stretches) -> Move {
 pub fn peaks_of(move: Move) -> Peaks { find_peaks(move.phases(), move.deck, intervals_per_phase) }
 
 pub fn gaps_of(move: Move, limits: Limits) -> List<Gap> {
+  claim result.size == limits.scenery.size
+  claim if is_clear(move, limits) {
+    every i, piece in limits.scenery { not piece.is_too_close(result[i]) }
+  }
+
+  claim if every i, piece in limits.scenery { not piece.is_too_close(result[i]) } {
+    was_cleared(move, limits)
+  }
+
   measure_gaps(move.phases(), move.deck, limits.scenery)
 }
 
@@ -44,6 +55,28 @@ spec fn is_rounded_within(move: RoundedMove, limits: Limits) -> Bool {
   samples_are_within(move.phases(), move.exact.deck, limits)
 }
 
+// No piece is too close, at any moment of the move.
+pub spec fn is_clear(move: Move, limits: Limits) -> Bool {
+  opaque
+  every piece in limits.scenery { is_always_clear(move.phases(), move.deck, piece) }
+}
+
+spec fn is_rounded_clear(move: RoundedMove, limits: Limits) -> Bool {
+  opaque
+  every piece in limits.scenery { is_always_clear(move.phases(), move.exact.deck, piece) }
+}
+
+// The search for each piece's gap has left out no moment, and has found none that's too close.
+spec fn was_cleared(move: Move, limits: Limits) -> Bool {
+  opaque
+  every piece in limits.scenery { is_shown_clear(move.phases(), move.deck, piece) }
+}
+
+spec fn was_rounded_cleared(move: RoundedMove, limits: Limits) -> Bool {
+  opaque
+  every piece in limits.scenery { is_shown_clear(move.phases(), move.exact.deck, piece) }
+}
+
 pub type Plan {
   pub readonly entered: Move,
   pub readonly planned: Move,
@@ -56,10 +89,13 @@ pub type Plan {
     and keeps_place(@planned.wagon, @entered.wagon)
   claim identical(@planned.deck, @entered.deck)
   claim @peaks.are_within(@limits)
-  claim is_within(@planned, @limits)
+  claim is_within(@planned, @limits) and was_cleared(@planned, @limits)
+  claim @gaps.size == @limits.scenery.size
+    and every i, piece in @limits.scenery { not piece.is_too_close(@gaps[i]) }
   // Nor do the printed speeds break a limit. Without a stretch, they're exactly the planned ones.
   claim identical(@printed.exact, @planned)
   claim if @planned.is_stretched() { is_rounded_within(@printed, @limits) }
+  claim if @planned.is_stretched() { was_rounded_cleared(@printed, @limits) }
   // Nor do they leave either drive anywhere else.
   claim is_on_its_marks(@printed.revolve) and is_on_its_marks(@printed.wagon)
 
@@ -78,6 +114,7 @@ spec fn rounds_well(rounded: RoundedMove, limits: Limits) -> Bool {
   is_on_its_marks(rounded.revolve)
     and is_on_its_marks(rounded.wagon)
     and is_rounded_within(rounded, limits)
+    and is_rounded_clear(rounded, limits)
 }
 
 // Returns the fewest figures that aren't quickly seen to round badly.
@@ -95,6 +132,14 @@ fn first_promising(planned: Move, limits: Limits) -> Figures {
   fail NoRounding {}
 }
 
+fn keeps_clear(rounded: RoundedMove, limits: Limits) -> Bool {
+  claim if is_rounded_clear(rounded, limits) { result }
+  claim if result { was_rounded_cleared(rounded, limits) }
+
+  limits.scenery.is_empty()
+    or find_too_close(rounded.phases(), rounded.exact.deck, limits.scenery) is none
+}
+
 // Rounding a speed either way can take a corner over a limit, the wagon inside a clearance or a
 // drive off its marks, so the rounded move is checked too. Its speeds get the fewest figures, from
 // `least` up, that avoid all three.
@@ -102,6 +147,7 @@ fn round_within(planned: Move, limits: Limits, least: Figures) -> RoundedMove {
   claim if not planned.is_stretched() { succeeds }
   claim if succeeds { identical(result.exact, planned) }
   claim if succeeds and planned.is_stretched() { is_rounded_within(result, limits) }
+  claim if succeeds and planned.is_stretched() { was_rounded_cleared(result, limits) }
   claim if succeeds {
     is_on_its_marks(result.revolve) and is_on_its_marks(result.wagon)
   }
@@ -116,10 +162,8 @@ fn round_within(planned: Move, limits: Limits, least: Figures) -> RoundedMove {
   for figures in least..=most_figures {
     rounded = RoundedMove(planned, figures)
     if rounded.drifts() { continue }
-
-    phases = rounded.phases()
-    if find_too_close(phases, planned.deck, limits.scenery) is not none { continue }
-    if check_phases(phases, planned.deck, limits).is_within { return rounded }
+    if not keeps_clear(rounded, limits) { continue }
+    if check_phases(rounded.phases(), planned.deck, limits).is_within { return rounded }
   }
 
   fail NoRounding {}
@@ -127,7 +171,9 @@ fn round_within(planned: Move, limits: Limits, least: Figures) -> RoundedMove {
 
 // A search may call this for thousands of pairs in a row that fail, so the quick checks come first.
 pub fn Plan.new(entered: Move, stretches: Stretches, limits: Limits) -> Plan {
-  claim if stretches == Stretches {} and is_within(stretch_move(entered, stretches), limits) {
+  claim if stretches == Stretches {}
+      and is_within(stretch_move(entered, stretches), limits)
+      and is_clear(stretch_move(entered, stretches), limits) {
     succeeds
   }
 
@@ -149,7 +195,7 @@ pub fn Plan.new(entered: Move, stretches: Stretches, limits: Limits) -> Plan {
 
   Verdict { peaks, is_within: passed } = check_phases(phases, planned.deck, limits)
   if not passed { fail OverLimit { peaks } }
-  gaps = measure_gaps(phases, planned.deck, limits.scenery)
+  gaps = gaps_of(planned, limits)
   if first_too_close(gaps, limits.scenery) is some(close) { fail close }
   Plan { entered, planned, printed: round_within(planned, limits, least), limits, peaks, gaps }
 }

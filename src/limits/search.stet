@@ -8,7 +8,7 @@ import motion/move { Drive, Move }
 import profiles/cue { Stretch, Ticks, unstretched }
 import ./gaps { TooClose, is_clear_at }
 import ./peaks { Limits, Peak, Peaks, as_reading, is_within_at }
-import ./plan { OverLimit, Plan, Stretches, is_within, stretch_move }
+import ./plan { OverLimit, Plan, Stretches, is_clear, is_within, stretch_move }
 
 // Stretches have three significant figures: 100%, 101% … 999%, 1000%, 1010% and so on.
 pub spec fn has_three_figures(stretch: Int) -> Bool {
@@ -155,7 +155,8 @@ fn attempt(entered: Move, stretches: Stretches, limits: Limits, edit suspects: S
 
   claim if old suspects.recent.is_empty()
       and stretches == Stretches {}
-      and is_within(stretch_move(entered, stretches), limits) {
+      and is_within(stretch_move(entered, stretches), limits)
+      and is_clear(stretch_move(entered, stretches), limits) {
     result is not none
   }
 
@@ -209,6 +210,12 @@ fn enqueue(edit queue: Heap<Candidate>, move: Move, stretches: Stretches) {
   queue.push(candidate(move, stretches), comes_before)
 }
 
+// As it was entered, the move is within the limits and clear of the scenery.
+spec fn needs_no_stretch(entered: Move, limits: Limits) -> Bool {
+  is_within(stretch_move(entered, Stretches {}), limits)
+    and is_clear(stretch_move(entered, Stretches {}), limits)
+}
+
 // Returns none if no allowed stretch of the `stretchable` cues is enough.
 pub fn least_stretch(entered: Move, limits: Limits, stretchable: [Drive]) -> Plan? {
   claim if result is some(plan) { identical(plan.entered, entered) and plan.limits == limits }
@@ -217,7 +224,7 @@ pub fn least_stretch(entered: Move, limits: Limits, stretchable: [Drive]) -> Pla
   claim if result is some(plan) { is_allowed(plan.stretches(), limits, stretchable) }
 
   // Nor is a move that's within the limits as it is.
-  claim if is_within(stretch_move(entered, Stretches {}), limits) {
+  claim if needs_no_stretch(entered, limits) {
     result is some(plan) and not plan.planned.is_stretched()
   }
 
@@ -245,7 +252,7 @@ pub fn least_stretch(entered: Move, limits: Limits, stretchable: [Drive]) -> Pla
     }
 
     // A move that's within the limits gets no further than the first candidate.
-    invariant if is_within(stretch_move(entered, Stretches {}), limits) {
+    invariant if needs_no_stretch(entered, limits) {
       suspects.recent.is_empty()
         and queue.items().size == 1
         and queue.items()[0].stretches == Stretches {}
