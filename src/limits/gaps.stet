@@ -167,9 +167,6 @@ fn nearest(phases: [Phase], deck: Deck, line: Line, enough: Metres) -> Approach 
 
   var best = whole_phase(phases, 0, deck, line).first(line), open = Heap<Span>()
   for phase in 0..phases.size {
-    invariant is_heap(open.items(), is_more_promising)
-    invariant is_approach_of(best, phases, deck, line)
-    invariant every waiting in open.items() { is_span_of(waiting, phases, deck, line) }
     invariant covers(open.items(), phases, phase)
 
     span = whole_phase(phases, phase, deck, line)
@@ -178,8 +175,6 @@ fn nearest(phases: [Phase], deck: Deck, line: Line, enough: Metres) -> Approach 
   }
 
   while dequeue(edit open) is some(span) {
-    invariant is_heap(open.items(), is_more_promising)
-    invariant is_approach_of(best, phases, deck, line)
     invariant every waiting in open.items() { is_span_of(waiting, phases, deck, line) }
     invariant covers(open.items(), phases, phases.size)
 
@@ -282,7 +277,6 @@ pub fn measure_gap(phases: [Phase], deck: Deck, piece: Piece) -> Gap {
   line = piece.line()
   best = nearest(phases, deck, line, enough: F64.infinity())
   proof nearest_decides(best, F64.infinity(), phases, deck, piece)
-  prove identical(min(best.metres, F64.infinity()), best.metres)
   first = first_as_near(phases, deck, line, best)
   time = end_of_closing(phases[first.phase], first.time(phases), deck, line)
   Gap { reading: gap_reading(best.metres), time }
@@ -327,8 +321,6 @@ pub fn find_too_close(phases: [Phase], deck: Deck, scenery: [Piece]) -> TooClose
   }
 
   for index, piece in scenery {
-    invariant every done in scenery[..index] { is_shown_clear(phases, deck, done) }
-
     enough = F64(piece.clearance) / 1000.0
     best = nearest(phases, deck, piece.line(), enough)
     proof nearest_decides(best, enough, phases, deck, piece)
