@@ -1,7 +1,7 @@
 # Notes
 
 ## Open questions
-- **May the printed speeds use the 1 mm?** It's taken that they may not: they're held to the clearance just as the exact speeds are. So a stretched wagon that parks exactly at the clearance may get speeds of ten figures or so, where six would have left it a few thousandths of a millimetre inside.
+- **What should `wagon follows revolve` do if the wagon's cue starts before the revolve's?** Stretching that offset would start the wagon earlier than it was entered, perhaps before 0 ms, which rule 2 forbids. So its start stays where it is, with `--only revolve` too. Rule 10 still holds, since the revolve hasn't set off.
 
 ## Rules that must always hold
 1. No plan is offered in which a corner of the wagon, at any sampled moment, moves or accelerates faster over the floor than the limits allow. That goes for the speeds as they're printed, too.
@@ -13,16 +13,19 @@
 7. With `--only`, the other cue is never stretched.
 8. No plan brings any part of the wagon more than 1 mm inside the clearance, at any moment, at the exact speeds or the printed ones.
 9. No cue is stretched beyond the stretch limit. If none is given, that's 500% with scenery, and there's none without.
+10. With `wagon follows revolve`, the wagon's cue starts with the revolve at the same angle as in my sheet, at the exact speeds. Without that line, both cues start when I entered them.
 
 ## Other rules
 - The revolve has no set size, so a wagon that runs off its edge isn't noticed.
 - A wait inside a cue is stretched with the rest of it.
+- With `wagon follows revolve`, the time from the revolve cue's start to the wagon cue's is stretched by the revolve's percentage, exactly, even if the revolve has stopped by then. Each pair of stretches is judged with the start that it gives. Moving the start doesn't count as time added, or towards the stretch limit, and `--only revolve` still moves it.
 - "As planned" gives the peaks and the gaps of the exact speeds, and not of the printed ones.
 - From 1000% up, stretches have three significant figures: 1000%, 1010% and so on.
 - Of two plans that add the same time, the one that stretches the revolve less is offered.
 - The timeline calls a hold at rest a "wait".
 - Stretched times are printed exactly, so they may have hundredths of a millisecond.
 - Printed speeds are rounded to the nearest, a half away from zero, and keep at least three decimals. A timeline has the fewest figures, from five to twelve, that keep it within the limits, clear of the scenery and on its positions. If none do, that pair of stretches is passed over. Twelve keep it on its positions for 100,000,000 deg or m of travel.
+- The printed speeds are held to the clearance itself, and don't use the 1 mm of rule 8. So a stretched wagon that parks exactly at the clearance may get speeds of ten figures or so.
 - A pair of stretches may also be passed over if it's seen to break a limit between two samples.
 - The timeline calls a ramp a hold if its two printed speeds are equal.
 - A move that's exactly at a limit is within it. Speeds, accelerations and gaps are compared to nine decimals.
@@ -30,8 +33,8 @@
 - Of samples that tie for a peak, the earliest is named, and then the front before the rear and the left before the right.
 - A gap's time is when the wagon first comes that near, going by the gap before it's rounded down. Two passes tie if their gaps are within about 0.00001 mm.
 - Without a plan, the entered move's peaks and gaps are printed, and no timeline.
-- A sheet has one speed limit, one acceleration limit, one size and one cue for each drive, and at most one of each other limit, in any order. Steps belong to the cue above them, whatever lies between. Only one mistake is reported: the first line that can't be read, or else a missing line, an unfinished cue or a move that's too large for scenery.
+- A sheet has one speed limit, one acceleration limit, one size and one cue for each drive, and at most one of each other limit and of `wagon follows revolve`, in any order. Steps belong to the cue above them, whatever lies between. Only one mistake is reported: the first line that can't be read, or else a missing line, an unfinished cue or a move that's too large for scenery.
 - Names of scenery that differ only in case are different names.
 - If `--only` is given twice, the last one counts.
 - Lines end with LF or CR LF. A comment is refused if it has text after any other kind of line break, since that text may look like a line of its own.
-- So that the arithmetic stays exact, a cue's start and its length are each at most 1,000,000,000 ms, other numbers are within ±1,000,000, and a stretch is at most 1,000,000,000%.
+- So that the arithmetic stays exact, a cue's start and its length are each entered as at most 1,000,000,000 ms, other numbers are within ±1,000,000, and a stretch is at most 1,000,000,000%.
