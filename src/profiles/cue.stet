@@ -1,10 +1,10 @@
-// A profile that's placed on the show's clock, and may be stretched.
+// A profile that's placed on the show's clock, and may be stretched or delayed.
 //
 // Stretching multiplies every duration by one factor and divides every speed by it, so the drive
 // passes through the same positions, only later.
 pub module
 
-import ./profile { Ms, Profile, Thousandths, travel_per_unit }
+import ./profile { Ms, Profile, Thousandths, max_ms, travel_per_unit }
 
 // A stretched cue's length as a percentage of the entered one. The top keeps times within an Int.
 pub const max_stretch = 1_000_000_000
@@ -14,6 +14,9 @@ pub type Stretch = Int where unstretched <= it <= max_stretch
 // The show's clock counts hundredths of a millisecond, so that stretching never has to round.
 pub const ticks_per_ms = 100
 pub type Ticks = Int
+
+// How long after its entered start a cue starts. The top is as much as any stretch adds to a time.
+pub type Delay = Int where 0 <= it <= max_ms * max_stretch
 
 pub fn seconds(ticks: Ticks) -> F64 { F64(ticks) / F64(1000 * ticks_per_ms) }
 
@@ -41,24 +44,25 @@ pub fn Step.contains(self, time: Ticks) -> Bool { @start <= time < @end }
 
 // A cue runs from rest to rest. The profile is shared, since a search makes millions of these.
 pub type Cue {
-  pub readonly start_ms: Ms,
+  pub readonly start_ms: Ms,  // as entered
   pub readonly origin: Thousandths,
   pub readonly profile: Frozen<Profile>,
   pub readonly stretch: Stretch,
+  pub readonly delay: Delay,
 }
   claim @profile.segments.size > 0 and @profile.final_speed() == 0
 
 pub type Unfinished = no_steps | still_moving
 
 pub fn Cue.new(start_ms: Ms, origin: Thousandths, take profile: Profile) -> Cue {
-  claim if succeeds { result.stretch == unstretched }
+  claim if succeeds { result.stretch == unstretched and result.delay == 0 }
 
   if profile.segments.is_empty() { fail Unfinished.no_steps }
   if profile.final_speed() != 0 { fail Unfinished.still_moving }
-  Cue { start_ms, origin, profile: Frozen.of(profile), stretch: unstretched }
+  Cue { start_ms, origin, profile: Frozen.of(profile), stretch: unstretched, delay: 0 }
 }
 
-pub fn Cue.start(self) -> Ticks { @start_ms * ticks_per_ms }
+pub fn Cue.start(self) -> Ticks { @start_ms * ticks_per_ms + @delay }
 
 pub fn Cue.length(self) -> Ticks { @profile.length * @stretch }
 
@@ -86,6 +90,14 @@ pub fn Cue.stretched(self, stretch: Stretch) -> Cue {
   claim result.length() == @profile.length * stretch
 
   Cue { ..self, stretch }
+}
+
+// Returns this cue, starting so long after it was entered to.
+pub fn Cue.delayed(self, delay: Delay) -> Cue {
+  claim result.start() == @start_ms * ticks_per_ms + delay
+  claim result.length() == @length() and result.end_position() == @end_position()
+
+  Cue { ..self, delay }
 }
 
 pub fn Cue.step_count(self) -> Size { @profile.segments.size }

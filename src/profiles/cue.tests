@@ -40,6 +40,15 @@ test "times are found to the tick in a stretched cue" {
   expect found == [none, 0, 0, 1, 2, none]
 }
 
+test "a delayed cue does the same things, that much later" (stretch: Stretch, delay: Delay) {
+  prompt = crossing().stretched(stretch)
+  late = prompt.delayed(delay)
+  expect late.start() == 50_000 + delay and late.end() == prompt.end() + delay
+  for time in [0, 49_999, 50_000, 150_001, prompt.end() - 1, prompt.end()] {
+    expect late.state_at(time + delay) == prompt.state_at(time)
+  }
+}
+
 test "a drive rests before and after its cue" {
   cue = crossing()
   expect cue.state_at(0) == DriveState { position: -3.0 }
