@@ -16,11 +16,15 @@ import ./peaks {
 pub data Stretches { revolve: Stretch = unstretched, wagon: Stretch = unstretched }
 
 pub fn stretch_move(move: Move, stretches: Stretches) -> Move {
-  Move {
-    ..move,
-    revolve: move.revolve.stretched(stretches.revolve),
-    wagon: move.wagon.stretched(stretches.wagon),
+  var wagon = move.wagon.stretched(stretches.wagon)
+
+  // A wagon that sets off first keeps its start, since stretching its offset would make it earlier.
+  offset_ms = move.wagon.start_ms - move.revolve.start_ms
+  if move.wagon_follows and offset_ms > 0 {
+    wagon = wagon.delayed(offset_ms * (stretches.revolve - unstretched))
   }
+
+  Move { ..move, revolve: move.revolve.stretched(stretches.revolve), wagon }
 }
 
 pub fn peaks_of(move: Move) -> Peaks { find_peaks(move.phases(), move.deck, intervals_per_phase) }
@@ -39,10 +43,14 @@ pub fn gaps_of(move: Move, limits: Limits) -> List<Gap> {
 }
 
 spec fn keeps_place(planned: Cue, entered: Cue) -> Bool {
-  planned.start() == entered.start()
-    and planned.start_position() == entered.start_position()
+  planned.start_position() == entered.start_position()
     and planned.end_position() == entered.end_position()
     and planned.profile == entered.profile
+}
+
+// The wagon follows the revolve, and sets off after it.
+spec fn is_called_later(move: Move) -> Bool {
+  move.wagon_follows and move.revolve.start_ms < move.wagon.start_ms
 }
 
 // No sample of the move is over a limit.
@@ -88,6 +96,13 @@ pub type Plan {
   claim keeps_place(@planned.revolve, @entered.revolve)
     and keeps_place(@planned.wagon, @entered.wagon)
   claim identical(@planned.deck, @entered.deck)
+  // Only a following wagon's start moves, and its offset is stretched just as the revolve's cue is.
+  claim @planned.revolve.start() == @entered.revolve.start()
+  claim if not is_called_later(@entered) { @planned.wagon.start() == @entered.wagon.start() }
+  claim if is_called_later(@entered) and @entered.is_as_entered() {
+    (@planned.wagon.start() - @planned.revolve.start()) * 100
+      == (@entered.wagon.start() - @entered.revolve.start()) * @planned.revolve.stretch
+  }
   claim @peaks.are_within(@limits)
   claim is_within(@planned, @limits) and was_cleared(@planned, @limits)
   claim @gaps.size == @limits.scenery.size

@@ -22,6 +22,33 @@ test "a plan isn't made if twelve figures would leave a drive off its mark" {
   expect Plan.new(move, Stretches { wagon: 400 }, limits) returns _
 }
 
+// Returns the wagon's start, in ticks, once a move with these starts in milliseconds is stretched.
+fn wagon_start(revolve_ms: Int, wagon_ms: Int, stretches: Stretches, follows: Bool = true) -> Int {
+  move = Move {
+    revolve: cue_of(revolve_ms, 0, [(1000, 1000), (1000, 0)]),
+    wagon: cue_of(wagon_ms, 0, [(1000, 1000), (1000, 0)]),
+    deck: Deck { length: 2.0, width: 1.0 },
+    wagon_follows: follows,
+  }
+
+  Plan(move, stretches, Limits { speed: 9000, acceleration: 9000 }).planned.wagon.start()
+}
+
+test "a following wagon's offset is stretched by the revolve's percentage, and not by its own" {
+  wagon = each(100, 250)
+  expect wagon_start(1000, 16_000, Stretches { revolve: 113, wagon }) == 1_795_000
+  expect wagon_start(1000, 1001, Stretches { revolve: 101, wagon }) == 100_101
+  expect wagon_start(0, 1_000_000_000, Stretches { revolve: 1_000_000_000, wagon }) == 10.pow(18)
+  expect wagon_start(1000, 16_000, Stretches { wagon }) == 1_600_000
+  expect wagon_start(1000, 16_000, Stretches { revolve: 113, wagon }, follows: false) == 1_600_000
+}
+
+test "a following wagon that sets off before the revolve, or with it, keeps its start" {
+  wagon_ms = each(0, 900, 999, 1000)
+  expect wagon_start(1000, wagon_ms, Stretches { revolve: 135, wagon: each(100, 111) })
+    == wagon_ms * 100
+}
+
 // The front of this wagon runs from 1 m to 3 m, towards a post.
 fn plan_towards(x: Int, stretch: Int) -> Plan {
   wagon = cue_of(0, 0, [(1000, 2000), (1000, 0)])

@@ -77,6 +77,17 @@ test "it's the time that's added that counts, and not the percentage" {
   expect stretches_for(move, limits) == (102, 100)
 }
 
+test "moving a following wagon's start doesn't count as time added" {
+  // The cues peak together. 1% of the wagon's adds 90 s. 1% of the revolve's adds 60 s, and starts
+  // the wagon 60 s later.
+  revolve = cue_of(0, 0, [(6_000_000, 0), (1000, 20_000), (1000, 0)])
+  wagon = cue_of(6_000_000, 0, [(1000, 1000), (1000, 0), (9_000_000, 0)])
+  move = Move { revolve, wagon, deck, wagon_follows: true }
+  limits = Limits { speed: 1284, acceleration: 9000, stretch: 101 }
+  expect stretches_for(move, limits, [:wagon]) == (100, 101)
+  expect stretches_for(move, limits) == (101, 100)
+}
+
 // Every stretch that has three significant figures, in order.
 fn all_stretches() -> List<Int> {
   var stretches = List<Int>()
@@ -85,6 +96,19 @@ fn all_stretches() -> List<Int> {
   }
 
   stretches + [1_000_000_000]
+}
+
+// Returns a move that's called off the clock, with the start that this stretch of the revolve
+// gives.
+fn on_the_clock(move: Move, revolve: Stretch) -> Move {
+  if not move.wagon_follows { return move }
+
+  start = move.revolve.start() + (move.wagon.start() - move.revolve.start()) * revolve / 100
+  Move {
+    ..move,
+    wagon: move.wagon.delayed(max(start - move.wagon.start(), 0)),
+    wagon_follows: false,
+  }
 }
 
 fn gives_plan(move: Move, stretches: Stretches, limits: Limits) -> Bool {
@@ -104,6 +128,7 @@ fn expect_least(move: Move, limits: Limits, stretchable: [Drive]) {
   if least_stretch(move, limits, stretchable) is some(found) {
     planned = found.planned
     expect revolves.has(planned.revolve.stretch) and wagons.has(planned.wagon.stretch)
+    expect planned.wagon.start() == on_the_clock(move, planned.revolve.stretch).wagon.start()
     best = (planned.revolve.length() + planned.wagon.length(), planned.revolve.stretch)
   } else {
     // Slowing both without limit is always enough for these small moves.
@@ -114,7 +139,7 @@ fn expect_least(move: Move, limits: Limits, stretchable: [Drive]) {
     for wagon in wagons {
       total = move.revolve.profile.length * revolve + move.wagon.profile.length * wagon
       if (total, revolve) >= best { break }
-      expect not gives_plan(move, Stretches { revolve, wagon }, limits)
+      expect not gives_plan(on_the_clock(move, revolve), Stretches { revolve, wagon }, limits)
     }
   }
 }
@@ -245,6 +270,33 @@ test "among scenery, no better pair is clear, and there's no plan only if none i
   set_time_limit(120s)
   move = move_of(revolve, wagon)
   scenery: List<Piece> = [post(20_000, 0, 75), post_beside(move, percent, corner)]
+  limits = Limits { ..limits_at(move, speed_share + 40, 200), stretch: 125, scenery }
+  expect_least(move, limits, Drive.all)
+}
+
+test "with a following wagon, no better pair does with the start that it gives" (
+  revolve: Sketch,
+  wagon: Sketch,
+  speed_share: Share,
+  acceleration_share: Share,
+  only: Drive?,
+) {
+  set_time_limit(120s)
+  move = Move { ..move_of(revolve, wagon), wagon_follows: true }
+  stretchable = Drive.all.filter(drive => only is none or only == drive)
+  expect_least(move, limits_at(move, speed_share, acceleration_share), stretchable)
+}
+
+test "nor is one clear of the scenery" (
+  revolve: Sketch,
+  wagon: Sketch,
+  speed_share: Share,
+  percent: Around,
+  corner: Corner,
+) {
+  set_time_limit(120s)
+  move = Move { ..move_of(revolve, wagon), wagon_follows: true }
+  scenery: List<Piece> = [post_beside(move, percent, corner)]
   limits = Limits { ..limits_at(move, speed_share + 40, 200), stretch: 125, scenery }
   expect_least(move, limits, Drive.all)
 }

@@ -17,7 +17,8 @@ pub table Corner | label: Str    | forward: F64 | left: F64 {
   rear_right     | "rear right"  | -0.5         | -0.5
 }
 
-pub data Move { revolve: Cue, wagon: Cue, deck: Deck }
+// If `wagon_follows`, the wagon's cue is called off the revolve, and not off the clock.
+pub data Move { revolve: Cue, wagon: Cue, deck: Deck, wagon_follows: Bool = false }
 
 pub table Drive | unit: Str {
   revolve       | "deg"
@@ -36,6 +37,10 @@ pub fn Move.is_stretched(self) -> Bool {
   claim result == any drive: Drive { @cue(drive).stretch != unstretched }
 
   @revolve.stretch != unstretched or @wagon.stretch != unstretched
+}
+
+pub spec fn Move.is_as_entered(self) -> Bool {
+  not @is_stretched() and @revolve.delay == 0 and @wagon.delay == 0
 }
 
 pub fn Move.start(self) -> Ticks {
