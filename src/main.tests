@@ -265,3 +265,260 @@ test "a post is seen between the samples of a long step" with scenarios {
     expect run_command("-", input: sheet) == CommandResult { exit_code: 1, stdout }
   })
 }
+
+// Returns the example with these starts, and a wagon that follows the revolve.
+fn following(revolve_ms: Int, wagon_ms: Int) -> Text {
+  crossing
+      .replace("wagon cue at 2000", "wagon cue at {wagon_ms}")
+      .replace("revolve cue at 0", "revolve cue at {revolve_ms}")
+    + "wagon follows revolve\n"
+}
+
+test "a following wagon starts later when the revolve is stretched" with scenarios {
+  sheet = following(0, 2000)
+  stdout = """
+    As entered: OVER THE LIMITS
+                            peak  limit  of limit  at ms  corner       x (m)   y (m)
+      speed (m/s)          1.260  1.000      126%   4000  rear right  -2.308  -2.906
+      acceleration (m/s2)  0.670  0.500      134%   3000  rear right  -3.397  -2.381
+      Worst: acceleration at 3000 ms, at the rear right corner.
+
+    Proposal
+      Stretch the revolve cue to 135%, from 15000 ms to 20250 ms. It still ends at 180.000 deg.
+      Stretch the wagon cue to 111%, from 12000 ms to 13320 ms. It still ends at 3.000 m.
+      Start the wagon cue at 2700 ms, not 2000 ms.
+
+    As planned: within the limits
+                            peak  limit  of limit  at ms  corner       x (m)   y (m)
+      speed (m/s)          1.000  1.000      100%   4920  rear right  -2.568  -2.678
+      acceleration (m/s2)  0.451  0.500       91%   4920  rear right  -2.568  -2.678
+      Worst: speed at 4920 ms, at the rear right corner.
+
+    Timeline
+      at ms  cue      action                 for ms     from       to
+          0  revolve  ramp to 11.1111 deg/s    4050    0.000   22.500  deg
+       2700  wagon    ramp to 0.540541 m/s     2220   -3.000   -2.400  m
+       4050  revolve  hold at 11.1111 deg/s   12150   22.500  157.500  deg
+       4920  wagon    hold at 0.540541 m/s     8880   -2.400    2.400  m
+      13800  wagon    ramp to 0 m/s            2220    2.400    3.000  m
+      16020  wagon    stopped
+      16200  revolve  ramp to 0 deg/s          4050  157.500  180.000  deg
+      20250  revolve  stopped
+
+    """
+
+  with_tool(() => {
+    expect run_command("-", input: sheet) == CommandResult { stdout }
+  })
+}
+
+test "a wagon that sets off as the revolve stops still does" with scenarios {
+  sheet = following(1000, 16_000)
+  stdout = """
+    As entered: OVER THE LIMITS
+                            peak  limit  of limit  at ms  corner      x (m)   y (m)
+      speed (m/s)          1.125  1.000      113%   4000  rear left  -4.225  -0.776
+      acceleration (m/s2)  0.477  0.500       96%   4000  rear left  -4.225  -0.776
+      Worst: speed at 4000 ms, at the rear left corner.
+
+    Proposal
+      Stretch the revolve cue to 113%, from 15000 ms to 16950 ms. It still ends at 180.000 deg.
+      Leave the wagon cue at 12000 ms. It still ends at 3.000 m.
+      Start the wagon cue at 17950 ms, not 16000 ms.
+
+    As planned: within the limits
+                            peak  limit  of limit  at ms  corner      x (m)   y (m)
+      speed (m/s)          0.996  1.000      100%   4390  rear left  -4.225  -0.776
+      acceleration (m/s2)  0.374  0.500       75%   4390  rear left  -4.225  -0.776
+      Worst: speed at 4390 ms, at the rear left corner.
+
+    Timeline
+      at ms  cue      action                 for ms     from       to
+       1000  revolve  ramp to 13.2743 deg/s    3390    0.000   22.500  deg
+       4390  revolve  hold at 13.2743 deg/s   10170   22.500  157.500  deg
+      14560  revolve  ramp to 0 deg/s          3390  157.500  180.000  deg
+      17950  revolve  stopped
+      17950  wagon    ramp to 0.6 m/s          2000   -3.000   -2.400  m
+      19950  wagon    hold at 0.6 m/s          8000   -2.400    2.400  m
+      27950  wagon    ramp to 0 m/s            2000    2.400    3.000  m
+      29950  wagon    stopped
+
+    """
+
+  with_tool(() => {
+    expect run_command("-", input: sheet) == CommandResult { stdout }
+  })
+}
+
+test "--only revolve still moves the start, to a hundredth of a millisecond" with scenarios {
+  sheet = following(500, 4507)
+  stdout = """
+    As entered: OVER THE LIMITS
+                            peak  limit  of limit  at ms  corner       x (m)   y (m)
+      speed (m/s)          1.260  1.000      126%   6507  rear right  -0.539  -3.671
+      acceleration (m/s2)  0.664  0.500      133%   6507  rear right  -0.539  -3.671
+      Worst: acceleration at 6507 ms, at the rear right corner.
+
+    Proposal
+      Stretch the revolve cue to 146%, from 15000 ms to 21900 ms. It still ends at 180.000 deg.
+      Leave the wagon cue at 12000 ms. It still ends at 3.000 m.
+      Start the wagon cue at 6350.22 ms, not 4507 ms.
+
+    As planned: within the limits
+                            peak  limit  of limit    at ms  corner        x (m)   y (m)
+      speed (m/s)          0.999  1.000      100%  8350.22  rear right   -1.135  -3.533
+      acceleration (m/s2)  0.484  0.500       97%    18020  front right  -3.521   2.433
+      Worst: speed at 8350.22 ms, at the rear right corner.
+
+    Timeline
+         at ms  cue      action                for ms     from       to
+           500  revolve  ramp to 10.274 deg/s    4380    0.000   22.500  deg
+          4880  revolve  hold at 10.274 deg/s   13140   22.500  157.500  deg
+       6350.22  wagon    ramp to 0.6 m/s         2000   -3.000   -2.400  m
+       8350.22  wagon    hold at 0.6 m/s         8000   -2.400    2.400  m
+      16350.22  wagon    ramp to 0 m/s           2000    2.400    3.000  m
+         18020  revolve  ramp to 0 deg/s         4380  157.500  180.000  deg
+      18350.22  wagon    stopped
+         22400  revolve  stopped
+
+    """
+
+  with_tool(() => {
+    expect run_command("- --only revolve", input: sheet) == CommandResult { stdout }
+  })
+}
+
+test "the start stays if the revolve isn't stretched" with scenarios {
+  sheet = following(0, 2000).replace("1 m/s", "1.2 m/s").replace("0.5 m", "0.7 m")
+  stdout = """
+    As entered: OVER THE LIMITS
+                            peak  limit  of limit  at ms  corner       x (m)   y (m)
+      speed (m/s)          1.260  1.200      105%   4000  rear right  -2.308  -2.906
+      acceleration (m/s2)  0.670  0.700       96%   3000  rear right  -3.397  -2.381
+      Worst: speed at 4000 ms, at the rear right corner.
+
+    Proposal
+      Leave the revolve cue at 15000 ms. It still ends at 180.000 deg.
+      Stretch the wagon cue to 119%, from 12000 ms to 14280 ms. It still ends at 3.000 m.
+
+    As planned: within the limits
+                            peak  limit  of limit  at ms  corner       x (m)   y (m)
+      speed (m/s)          1.199  1.200      100%   4380  rear right  -2.008  -3.120
+      acceleration (m/s2)  0.601  0.700       86%   3000  rear right  -3.438  -2.398
+      Worst: speed at 4380 ms, at the rear right corner.
+
+    Timeline
+      at ms  cue      action              for ms     from       to
+          0  revolve  ramp to 15 deg/s      3000    0.000   22.500  deg
+       2000  wagon    ramp to 0.5042 m/s    2380   -3.000   -2.400  m
+       3000  revolve  hold at 15 deg/s      9000   22.500  157.500  deg
+       4380  wagon    hold at 0.5042 m/s    9520   -2.400    2.400  m
+      12000  revolve  ramp to 0 deg/s       3000  157.500  180.000  deg
+      13900  wagon    ramp to 0 m/s         2380    2.400    3.000  m
+      15000  revolve  stopped
+      16280  wagon    stopped
+
+    """
+
+  with_tool(() => {
+    expect run_command("- --only wagon", input: sheet) == CommandResult { stdout }
+  })
+}
+
+test "the start stays if the cues start together" with scenarios {
+  sheet = following(2000, 2000)
+  stdout = """
+    As entered: OVER THE LIMITS
+                            peak  limit  of limit  at ms  corner        x (m)  y (m)
+      speed (m/s)          1.260  1.000      126%  12000  front right  -1.478  3.404
+      acceleration (m/s2)  0.664  0.500      133%  12000  front right  -1.478  3.404
+      Worst: acceleration at 12000 ms, at the front right corner.
+
+    Proposal
+      Stretch the revolve cue to 135%, from 15000 ms to 20250 ms. It still ends at 180.000 deg.
+      Stretch the wagon cue to 111%, from 12000 ms to 13320 ms. It still ends at 3.000 m.
+
+    As planned: within the limits
+                            peak  limit  of limit  at ms  corner       x (m)  y (m)
+      speed (m/s)          1.000  1.000      100%  13100  front right  0.207  3.705
+      acceleration (m/s2)  0.451  0.500       91%  13100  front right  0.207  3.705
+      Worst: speed at 13100 ms, at the front right corner.
+
+    Timeline
+      at ms  cue      action                 for ms     from       to
+       2000  revolve  ramp to 11.1111 deg/s    4050    0.000   22.500  deg
+       2000  wagon    ramp to 0.540541 m/s     2220   -3.000   -2.400  m
+       4220  wagon    hold at 0.540541 m/s     8880   -2.400    2.400  m
+       6050  revolve  hold at 11.1111 deg/s   12150   22.500  157.500  deg
+      13100  wagon    ramp to 0 m/s            2220    2.400    3.000  m
+      15320  wagon    stopped
+      18200  revolve  ramp to 0 deg/s          4050  157.500  180.000  deg
+      22250  revolve  stopped
+
+    """
+
+  with_tool(() => {
+    expect run_command("-", input: sheet) == CommandResult { stdout }
+  })
+}
+
+test "gaps are judged with the new start" with scenarios {
+  sheet = following(0, 2000) + """
+    limit clearance 0.3 m
+    scenery mast from -1.9 m 3.4 m to -1.9 m 3.4 m
+    """
+
+  stdout = """
+    As entered: OVER THE LIMITS
+                            peak  limit  of limit  at ms  corner       x (m)   y (m)
+      speed (m/s)          1.260  1.000      126%   4000  rear right  -2.308  -2.906
+      acceleration (m/s2)  0.670  0.500      134%   3000  rear right  -3.397  -2.381
+      Worst: acceleration at 3000 ms, at the rear right corner.
+      Gap to mast: 0.86 m at 11000 ms.
+
+    Proposal
+      Stretch the revolve cue to 131%, from 15000 ms to 19650 ms. It still ends at 180.000 deg.
+      Stretch the wagon cue to 117%, from 12000 ms to 14040 ms. It still ends at 3.000 m.
+      Start the wagon cue at 2620 ms, not 2000 ms.
+
+    As planned: within the limits
+                            peak  limit  of limit  at ms  corner        x (m)   y (m)
+      speed (m/s)          0.999  1.000      100%   4960  rear right   -2.467  -2.772
+      acceleration (m/s2)  0.439  0.500       88%  15720  front right  -3.446   2.402
+      Worst: speed at 4960 ms, at the rear right corner.
+      Gap to mast: 0.42 m at 13900 ms.
+
+    Timeline
+      at ms  cue      action                 for ms     from       to
+          0  revolve  ramp to 11.4504 deg/s    3930    0.000   22.500  deg
+       2620  wagon    ramp to 0.512821 m/s     2340   -3.000   -2.400  m
+       3930  revolve  hold at 11.4504 deg/s   11790   22.500  157.500  deg
+       4960  wagon    hold at 0.512821 m/s     9360   -2.400    2.400  m
+      14320  wagon    ramp to 0 m/s            2340    2.400    3.000  m
+      15720  revolve  ramp to 0 deg/s          3930  157.500  180.000  deg
+      16660  wagon    stopped
+      19650  revolve  stopped
+
+    """
+
+  with_tool(() => {
+    expect run_command("-", input: sheet) == CommandResult { stdout }
+  })
+}
+
+test "a second 'wagon follows revolve' is refused" with scenarios {
+  with_tool(() => {
+    expect run_command("-", input: following(0, 2000) + "wagon follows revolve\n")
+      == refused("line 16: this is a second 'wagon follows revolve' line")
+  })
+}
+
+test "a following wagon that sets off first isn't started earlier" with scenarios {
+  sheet = following(3000, each(0, 2000, 2999))
+  args = each("-", "- --only revolve")
+  with_tool(() => {
+    ran = run_command(args, input: sheet)
+    expect ran.stdout.contains("Stretch the revolve cue")
+    expect ran == run_command(args, input: sheet.replace("wagon follows revolve", ""))
+  })
+}

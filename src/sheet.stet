@@ -22,6 +22,7 @@ table Heading        | form: Str {
   wagon_size         | "wagon size N m long N m wide"
   revolve_cue        | "revolve cue at N ms from N deg"
   wagon_cue          | "wagon cue at N ms from N m"
+  wagon_follows      | "wagon follows revolve"
 }
 
 const scenery_form = "scenery NAME from N m N m to N m N m"
@@ -148,6 +149,8 @@ fn Draft.add_line(edit self, line: Int, words: [Str]) {
       @begin_cue(:revolve, line, start, origin)
     ["wagon", "cue", "at", start, "ms", "from", origin, "m"] =>
       @begin_cue(:wagon, line, start, origin)
+    ["wagon", "follows", "revolve"] => @note(:wagon_follows)
+    ["wagon", "follows", ..] => fail BadLine { message: "expected '{Heading.wagon_follows.form}'" }
     ["scenery", name, "from", from_x, "m", from_y, "m", "to", to_x, "m", to_y, "m"] =>
       @add_piece(name, read_spot(from_x, from_y), read_spot(to_x, to_y))
     ["scenery", ..] => fail BadLine { message: "expected '{scenery_form}'" }
@@ -161,9 +164,11 @@ fn Draft.add_line(edit self, line: Int, words: [Str]) {
   }
 }
 
+// 'wagon follows revolve' isn't listed, so that it changes no answer for a sheet that doesn't try
+// it.
 fn unknown_line(keyword: Str) -> BadLine {
   forms = Heading.all
-    .filter(heading => heading.form.starts_with("{keyword} "))
+    .filter(heading => heading != :wagon_follows and heading.form.starts_with("{keyword} "))
     .map(heading => "'{heading.form}'")
   if forms.is_empty() {
     return BadLine {
@@ -216,7 +221,7 @@ fn words_before_comment(line: Str) -> List<Str> {
 
 pub fn parse(text: Str) -> Sheet {
   // So a planned cue that's at 100% is the entered one.
-  claim if succeeds { not result.move.is_stretched() }
+  claim if succeeds { result.move.is_as_entered() }
   claim if succeeds and result.limits.scenery.size > 0 { result.limits.stretch is not none }
 
   var draft = Draft {}
@@ -236,7 +241,13 @@ pub fn parse(text: Str) -> Sheet {
     draft.stretch else stretch_among_scenery
   }
 
-  move = Move { revolve: draft.finished_cue(:revolve), wagon: draft.finished_cue(:wagon), deck }
+  move = Move {
+    revolve: draft.finished_cue(:revolve),
+    wagon: draft.finished_cue(:wagon),
+    deck,
+    wagon_follows: draft.seen.has(:wagon_follows),
+  }
+
   if not scenery.is_empty() and excess_of(move) is some(excess) {
     fail Mistake { line: none, message: "scenery can't be checked if {excess.message}" }
   }

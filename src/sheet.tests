@@ -61,6 +61,7 @@ test "a sheet reads back as it was written, in any order" (
   width: Limit,
   written_revolve: WrittenCue,
   written_wagon: WrittenCue,
+  wagon_follows: Bool,
   order: u64,
 ) {
   limits = Limits { speed, acceleration, stretch }
@@ -71,6 +72,7 @@ test "a sheet reads back as it was written, in any order" (
     "limit acceleration {decimal(limits.acceleration)} m/s2\n",
     "wagon size {decimal(length)} m long {decimal(width)} m wide\n",
     limits.stretch.map(most => "limit stretch {most}%\n") else "",
+    if wagon_follows { "wagon follows revolve\n" } else { "" },
     revolve_text,
     wagon_text,
   ]
@@ -78,7 +80,8 @@ test "a sheet reads back as it was written, in any order" (
   var rng = random.new(order)
   rng.shuffle(edit parts)
   deck = Deck { length: F64(length) / 1000.0, width: F64(width) / 1000.0 }
-  expect parse(parts.join("")) == Sheet { move: Move { revolve, wagon, deck }, limits }
+  expect parse(parts.join(""))
+    == Sheet { move: Move { revolve, wagon, deck, wagon_follows }, limits }
 }
 
 test "scenery reads back as it was written, in the sheet's order, wherever its lines are" (
@@ -180,6 +183,27 @@ test "the stretch limit is one whole percentage from 100 to 1000" {
     == (1, "'{word}' isn't a whole percentage from 100% to 1000%")
   expect mistake_in("limit stretch 150%\nlimit stretch 150%\n{crossing}")
     == (2, "this is a second 'limit stretch N%' line")
+}
+
+const follows = "wagon follows revolve"
+
+test "the wagon follows the revolve wherever that line is, even among a cue's steps" {
+  var lines = crossing.lines().map(line => Text(line))
+  lines.insert(each(0..lines.size + 1), follows)
+  plain = parse(crossing)
+  expect not plain.move.wagon_follows
+  expect parse(lines.join("\n"))
+    == Sheet { ..plain, move: Move { ..plain.move, wagon_follows: true } }
+}
+
+test "the wagon follows only the revolve, and only once" {
+  expect mistake_in("{follows}\n\n{follows}\n{crossing}")
+    == (3, "this is a second '{follows}' line")
+  expect mistake_in(each("wagon follows", "wagon follows wagon", "{follows} 2 ms"))
+    == (1, "expected '{follows}'")
+  expect mistake_in("revolve follows wagon") == (1, "expected 'revolve cue at N ms from N deg'")
+  expect mistake_after("1.8 m wide", "1.8 m")
+    == (4, "expected 'wagon size N m long N m wide' or 'wagon cue at N ms from N m'")
 }
 
 const hidden_line = "the comment holds a line break other than LF or CR LF, with text after it"

@@ -76,10 +76,17 @@ fn proposal(plan: Plan, drive: Drive) -> Text {
   "  {change} It still ends at {figures.three_places(units(planned.end_position()))} {drive.unit}.\n"
 }
 
+fn new_start(plan: Plan) -> Text {
+  (entered, planned) = (plan.entered.wagon.start(), plan.planned.wagon.start())
+  if planned == entered { return "" }
+  "  Start the wagon cue at {figures.ms(planned)} ms, not {figures.ms(entered)} ms.\n"
+}
+
 pub fn of_plan(plan: Plan) -> Text {
   var sections: List<Text> = [as_entered(plan.entered, plan.limits)]
   if plan.planned.is_stretched() {
-    sections.push("Proposal\n" + Drive.all.map(drive => proposal(plan, drive)).join(""))
+    changes = Drive.all.map(drive => proposal(plan, drive)).join("")
+    sections.push("Proposal\n{changes}{new_start(plan)}")
     sections.push(verdict("As planned", plan.peaks, plan.gaps, plan.limits))
   }
 
