@@ -2,6 +2,7 @@
 import cli
 import io
 import system
+import limits/plan { keeps_angle }
 import limits/search
 import motion/move { Drive }
 import printing/report
@@ -50,6 +51,13 @@ fn run(options: Options) -> Exit {
     any read_sheet(_) returned entered {
       identical(plan.entered, entered.move) and plan.limits == entered.limits
     }
+  }
+
+  // No cue starts earlier than the sheet's, and a following wagon sets off at the sheet's angle.
+  claim before report.of_plan(plan) {
+    plan.planned.revolve.start() >= plan.entered.revolve.start()
+      and plan.planned.wagon.start() >= plan.entered.wagon.start()
+      and if plan.entered.wagon_follows { keeps_angle(plan.planned, plan.entered) }
   }
 
   // `--only` keeps the other cue unstretched, and takes no other cue out of the search.

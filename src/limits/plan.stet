@@ -3,7 +3,7 @@ pub module
 
 import motion/move { Move }
 import motion/rounded_move { RoundedMove }
-import profiles/cue { Cue, Stretch, unstretched }
+import profiles/cue { Cue, Stretch, stretching_keeps_positions, unstretched }
 import profiles/rounded { Figures, fewest_figures, is_on_its_marks, most_figures }
 import ./gaps {
   Gap, find_too_close, first_too_close, is_always_clear, is_shown_clear, measure_gaps,
@@ -51,6 +51,27 @@ spec fn keeps_place(planned: Cue, entered: Cue) -> Bool {
 // The wagon follows the revolve, and sets off after it.
 spec fn is_called_later(move: Move) -> Bool {
   move.wagon_follows and move.revolve.start_ms < move.wagon.start_ms
+}
+
+// The revolve is at exactly the same angle in both moves when the wagon's cue starts.
+pub spec fn keeps_angle(planned: Move, entered: Move) -> Bool {
+  opaque
+  planned.revolve.position_at(planned.wagon.start())
+    .equals(entered.revolve.position_at(entered.wagon.start()))
+}
+
+proof fn following_keeps_angle(entered: Move, stretches: Stretches) {
+  claim if entered.is_as_entered() and entered.wagon_follows {
+    keeps_angle(stretch_move(entered, stretches), entered)
+  }
+
+  if entered.wagon.start_ms >= entered.revolve.start_ms {
+    stretching_keeps_positions(
+      entered.revolve,
+      stretches.revolve,
+      entered.wagon.start_ms - entered.revolve.start_ms,
+    )
+  }
 }
 
 // No sample of the move is over a limit.
@@ -103,6 +124,9 @@ pub type Plan {
     (@planned.wagon.start() - @planned.revolve.start()) * 100
       == (@entered.wagon.start() - @entered.revolve.start()) * @planned.revolve.stretch
   }
+  // No cue starts early, and a following wagon sets off with the revolve at the angle it was to.
+  claim if @entered.is_as_entered() { @planned.wagon.start() >= @entered.wagon.start() }
+  claim if @entered.is_as_entered() and @entered.wagon_follows { keeps_angle(@planned, @entered) }
   claim @peaks.are_within(@limits)
   claim is_within(@planned, @limits) and was_cleared(@planned, @limits)
   claim @gaps.size == @limits.scenery.size
@@ -199,6 +223,7 @@ pub fn Plan.new(entered: Move, stretches: Stretches, limits: Limits) -> Plan {
   }
 
   planned = stretch_move(entered, stretches)
+  proof following_keeps_angle(entered, stretches)
   phases = planned.phases()
   rough = check_roughly(phases, planned.deck, limits)
   if not rough.is_within { fail OverLimit { peaks: rough.peaks } }

@@ -276,3 +276,20 @@ test "running the printed timeline keeps a clearance that some stretch only just
   expect plan.planned.revolve.length() + plan.planned.wagon.length()
     <= known.revolve.length() + known.wagon.length()
 }
+
+test "in the printed timeline, a following wagon sets off at the entered angle, and never early" (
+  revolve_sketch: Sketch,
+  wagon_sketch: Sketch,
+  stretches: Stretches,
+) {
+  move = Move { ..move_of(revolve_sketch, wagon_sketch), wagon_follows: true }
+  generous = Limits { speed: 1_000_000, acceleration: 1_000_000 }
+  (entered, _) = read_timeline(Plan(move, Stretches {}, generous))
+  called_at = F64(wagon_sketch.start * 100) / 1000.0
+  (revolve, wagon) = read_timeline(Plan(move, stretches, generous))
+  start = wagon.ramps[0].start
+  expect start >= called_at
+
+  // A step begins within 0.0005 deg of its mark, and runs at most 80 deg, at speeds within 0.005%.
+  expect revolve.position(start).is_near(entered.position(called_at), 0.0045)
+}

@@ -4,7 +4,9 @@
 // passes through the same positions, only later.
 pub module
 
-import ./profile { Ms, Profile, Thousandths, max_ms, travel_per_unit }
+part proofs/cue
+
+import ./profile { Ms, Profile, Segment, Thousandths, max_ms, travel_per_unit }
 
 // A stretched cue's length as a percentage of the entered one. The top keeps times within an Int.
 pub const max_stretch = 1_000_000_000

@@ -49,6 +49,16 @@ test "a delayed cue does the same things, that much later" (stretch: Stretch, de
   }
 }
 
+test "the exact position that's used in proofs is the one that the drive is run at" (
+  stretch: Stretch,
+  thousandth: u16,
+) {
+  cue = crossing().stretched(stretch).delayed(7)
+  time = cue.end() / 1000 * (thousandth % 1100)
+  micrometres = (cue.state_at(time).position * 1e6).round().to_int() else panic("it's small")
+  claim (cue.position_at(time).top / cue.position_at(time).bottom - 2 * micrometres).abs() <= 2
+}
+
 test "a drive rests before and after its cue" {
   cue = crossing()
   expect cue.state_at(0) == DriveState { position: -3.0 }
