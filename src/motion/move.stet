@@ -40,7 +40,7 @@ pub fn Move.is_stretched(self) -> Bool {
 }
 
 pub spec fn Move.is_as_entered(self) -> Bool {
-  not @is_stretched() and @revolve.delay == 0 and @wagon.delay == 0
+  not @is_stretched() and not @revolve.is_delayed() and not @wagon.is_delayed()
 }
 
 pub fn Move.start(self) -> Ticks {

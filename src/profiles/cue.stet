@@ -19,6 +19,7 @@ pub type Ticks = Int
 
 // How long after its entered start a cue starts. The top is as much as any stretch adds to a time.
 pub type Delay = Int where 0 <= it <= max_ms * max_stretch
+type StartTime = Ticks where 0 <= it <= max_ms * (ticks_per_ms + max_stretch)
 
 pub fn seconds(ticks: Ticks) -> F64 { F64(ticks) / F64(1000 * ticks_per_ms) }
 
@@ -50,21 +51,29 @@ pub type Cue {
   pub readonly origin: Thousandths,
   pub readonly profile: Frozen<Profile>,
   pub readonly stretch: Stretch,
-  pub readonly delay: Delay,
+  start_time: StartTime,  // with any delay
 }
   claim @profile.segments.size > 0 and @profile.final_speed() == 0
 
 pub type Unfinished = no_steps | still_moving
 
 pub fn Cue.new(start_ms: Ms, origin: Thousandths, take profile: Profile) -> Cue {
-  claim if succeeds { result.stretch == unstretched and result.delay == 0 }
+  claim if succeeds { result.stretch == unstretched and not result.is_delayed() }
 
   if profile.segments.is_empty() { fail Unfinished.no_steps }
   if profile.final_speed() != 0 { fail Unfinished.still_moving }
-  Cue { start_ms, origin, profile: Frozen.of(profile), stretch: unstretched, delay: 0 }
+  Cue {
+    start_ms,
+    origin,
+    profile: Frozen.of(profile),
+    stretch: unstretched,
+    start_time: start_ms * ticks_per_ms,
+  }
 }
 
-pub fn Cue.start(self) -> Ticks { @start_ms * ticks_per_ms + @delay }
+pub fn Cue.start(self) -> Ticks { @start_time }
+
+pub spec fn Cue.is_delayed(self) -> Bool { @start() != @start_ms * ticks_per_ms }
 
 pub fn Cue.length(self) -> Ticks { @profile.length * @stretch }
 
@@ -99,7 +108,7 @@ pub fn Cue.delayed(self, delay: Delay) -> Cue {
   claim result.start() == @start_ms * ticks_per_ms + delay
   claim result.length() == @length() and result.end_position() == @end_position()
 
-  Cue { ..self, delay }
+  Cue { ..self, start_time: @start_ms * ticks_per_ms + delay }
 }
 
 pub fn Cue.step_count(self) -> Size { @profile.segments.size }
