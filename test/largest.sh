@@ -11,7 +11,9 @@ ramps() {
   }'
 }
 
+# An argument is one more line for this sheet.
 cat > long <<END
+${1:-}
 limit speed 1 m/s
 limit acceleration 0.5 m/s2
 wagon size 2 m long 2 m wide
@@ -31,3 +33,28 @@ for cue in revolve wagon; do
   test "$code" = 1
   grep -q '^No plan' out
 done
+
+# So is the start of a wagon that follows the revolve from as far behind as it can.
+{
+  sed 's/^revolve cue at 1000000000/revolve cue at 0/' "$(dirname "$0")/extreme.cues"
+  echo 'wagon follows revolve'
+} > following
+code=0
+"$PROGRAM" following --only revolve > out || code=$?
+test "$code" = 1
+grep -q '^No plan' out
+
+# A start may be moved past the latest that can be entered, and is still printed exactly.
+"$PROGRAM" - > out <<END
+limit speed 0.001 m/s
+limit acceleration 1000000 m/s2
+wagon size 2 m long 2 m wide
+wagon follows revolve
+revolve cue at 1 ms from 0 deg
+ramp 1 ms to 200000 deg/s
+ramp 1 ms to 0 deg/s
+wagon cue at 1000000000 ms from 0 m
+hold 1 ms
+END
+grep -q 'revolve cue to 494000000%' out
+grep -q '^  Start the wagon cue at 4939999995060001 ms, not 1000000000 ms' out

@@ -27,6 +27,12 @@ example=$(dirname "$0")/../examples/scenery.cues
 # This post is in the way wherever the wagon is as it passes, so all 160,801 pairs are tried.
 { cat "$example"; posts 7 0.1; echo 'scenery pillar from 0 m 1.1 m to 0 m 1.1 m'; } |
   expect 1 23 '^No plan: .* up to 500% '
+{
+  cat "$example"
+  posts 7 0.1
+  echo 'scenery pillar from 0 m 1.1 m to 0 m 1.1 m'
+  echo 'wagon follows revolve'
+} | expect 1 23 '^No plan: .* up to 500% '
 
 # The largest move that's allowed: 100 turns and 100 m, with a corner 100 m out.
 largest() {
