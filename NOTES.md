@@ -18,7 +18,6 @@
 ## Other rules
 - The revolve has no set size, so a wagon that runs off its edge isn't noticed.
 - A wait inside a cue is stretched with the rest of it.
-- With `wagon follows revolve`, the time from the revolve cue's start to the wagon cue's is stretched by the revolve's percentage, exactly, even if the revolve has stopped by then. Each pair of stretches is judged with the start that it gives. Moving the start doesn't count as time added, or towards the stretch limit, and `--only revolve` still moves it.
 - "As planned" gives the peaks and the gaps of the exact speeds, and not of the printed ones.
 - From 1000% up, stretches have three significant figures: 1000%, 1010% and so on.
 - Of two plans that add the same time, the one that stretches the revolve less is offered.
@@ -34,6 +33,7 @@
 - A gap's time is when the wagon first comes that near, going by the gap before it's rounded down. Two passes tie if their gaps are within about 0.00001 mm.
 - Without a plan, the entered move's peaks and gaps are printed, and no timeline.
 - A sheet has one speed limit, one acceleration limit, one size and one cue for each drive, and at most one of each other limit and of `wagon follows revolve`, in any order. Steps belong to the cue above them, whatever lies between. Only one mistake is reported: the first line that can't be read, or else a missing line, an unfinished cue or a move that's too large for scenery.
+- A mistaken line that begins `wagon follows` is told that line's form. Any other mistaken `wagon` line is told only the forms of the size and the cue.
 - Names of scenery that differ only in case are different names.
 - If `--only` is given twice, the last one counts.
 - Lines end with LF or CR LF. A comment is refused if it has text after any other kind of line break, since that text may look like a line of its own.
