@@ -522,3 +522,159 @@ test "a following wagon that sets off first isn't started earlier" with scenario
     expect ran == run_command(args, input: sheet.replace("wagon follows revolve", ""))
   })
 }
+
+// Returns the example with a following wagon whose cue starts at 1000 ms, and begins with a wait.
+fn waiting(wait_ms: Int) -> Text {
+  following(0, 1000).replace("from -3 m\n", "from -3 m\n  hold {wait_ms} ms\n")
+}
+
+test "the proposal says so if a wait makes the wagon set off before the revolve stops"
+    with scenarios {
+  sheet = waiting(14_000)
+  stdout = """
+    As entered: OVER THE LIMITS
+                            peak  limit  of limit  at ms  corner      x (m)   y (m)
+      speed (m/s)          1.125  1.000      113%   3000  rear left  -4.225  -0.776
+      acceleration (m/s2)  0.477  0.500       96%   3000  rear left  -4.225  -0.776
+      Worst: speed at 3000 ms, at the rear left corner.
+
+    Proposal
+      Stretch the revolve cue to 113%, from 15000 ms to 16950 ms. It still ends at 180.000 deg.
+      Stretch the wagon cue to 101%, from 26000 ms to 26260 ms. It still ends at 3.000 m.
+      Start the wagon cue at 1130 ms, not 1000 ms.
+      After a wait, the wagon sets off at 15270 ms with the revolve at 174.474 deg, not 180.000 deg.
+
+    As planned: within the limits
+                            peak  limit  of limit  at ms  corner      x (m)   y (m)
+      speed (m/s)          0.996  1.000      100%   3390  rear left  -4.225  -0.776
+      acceleration (m/s2)  0.495  0.500       99%  15270  rear left   4.094  -1.300
+      Worst: speed at 3390 ms, at the rear left corner.
+
+    Timeline
+      at ms  cue      action                 for ms     from       to
+          0  revolve  ramp to 13.2743 deg/s    3390    0.000   22.500  deg
+       1130  wagon    wait                    14140   -3.000   -3.000  m
+       3390  revolve  hold at 13.2743 deg/s   10170   22.500  157.500  deg
+      13560  revolve  ramp to 0 deg/s          3390  157.500  180.000  deg
+      15270  wagon    ramp to 0.594059 m/s     2020   -3.000   -2.400  m
+      16950  revolve  stopped
+      17290  wagon    hold at 0.594059 m/s     8080   -2.400    2.400  m
+      25370  wagon    ramp to 0 m/s            2020    2.400    3.000  m
+      27390  wagon    stopped
+
+    """
+
+  with_tool(() => {
+    expect run_command("-", input: sheet) == CommandResult { stdout }
+  })
+}
+
+test "each set-off after a wait gets a line, even if the wagon's cue starts first" with scenarios {
+  sheet = """
+    limit speed 0.8 m/s
+    limit acceleration 0.5 m/s2
+    wagon size 2.4 m long 1.8 m wide
+    revolve cue at 2000 ms from 0 deg
+      ramp 3000 ms to 15 deg/s
+      hold 9000 ms
+      ramp 3000 ms to 0 deg/s
+    wagon cue at 0 ms from -3 m
+      ramp 2000 ms to 0.5 m/s
+      ramp 2000 ms to 0 m/s
+      hold 1000 ms
+      ramp 2000 ms to 0 m/s
+      ramp 2000 ms to 0.5 m/s
+      ramp 2000 ms to 0 m/s
+      ramp 2000 ms to -0.25 m/s
+      ramp 2000 ms to 0 m/s
+      hold 2000 ms
+      ramp 2000 ms to 0.5 m/s
+      ramp 2000 ms to 0 m/s
+      hold 1000 ms
+    wagon follows revolve
+    """
+
+  stdout = """
+    As entered: OVER THE LIMITS
+                            peak  limit  of limit  at ms  corner      x (m)   y (m)
+      speed (m/s)          1.021  0.800      128%   9000  rear right  0.540  -2.794
+      acceleration (m/s2)  0.543  0.500      109%   9000  rear right  0.540  -2.794
+      Worst: speed at 9000 ms, at the rear right corner.
+
+    Proposal
+      Stretch the revolve cue to 154%, from 15000 ms to 23100 ms. It still ends at 180.000 deg.
+      Leave the wagon cue at 22000 ms. It still ends at -0.500 m.
+      After a wait, the wagon sets off at 7000 ms with the revolve at 26.201 deg, not 52.500 deg.
+      After a wait, the wagon sets off at 17000 ms with the revolve at 123.604 deg, not 180.000 deg.
+
+    As planned: within the limits
+                            peak  limit  of limit  at ms  corner       x (m)   y (m)
+      speed (m/s)          0.799  0.800      100%   9000  rear right  -1.242  -2.561
+      acceleration (m/s2)  0.383  0.500       77%   9000  rear right  -1.242  -2.561
+      Worst: speed at 9000 ms, at the rear right corner.
+
+    Timeline
+      at ms  cue      action                 for ms     from       to
+          0  wagon    ramp to 0.5 m/s          2000   -3.000   -2.500  m
+       2000  revolve  ramp to 9.74026 deg/s    4620    0.000   22.500  deg
+       2000  wagon    ramp to 0 m/s            2000   -2.500   -2.000  m
+       4000  wagon    wait                     1000   -2.000   -2.000  m
+       5000  wagon    wait                     2000   -2.000   -2.000  m
+       6620  revolve  hold at 9.74026 deg/s   13860   22.500  157.500  deg
+       7000  wagon    ramp to 0.5 m/s          2000   -2.000   -1.500  m
+       9000  wagon    ramp to 0 m/s            2000   -1.500   -1.000  m
+      11000  wagon    ramp to -0.25 m/s        2000   -1.000   -1.250  m
+      13000  wagon    ramp to 0 m/s            2000   -1.250   -1.500  m
+      15000  wagon    wait                     2000   -1.500   -1.500  m
+      17000  wagon    ramp to 0.5 m/s          2000   -1.500   -1.000  m
+      19000  wagon    ramp to 0 m/s            2000   -1.000   -0.500  m
+      20480  revolve  ramp to 0 deg/s          4620  157.500  180.000  deg
+      21000  wagon    wait                     1000   -0.500   -0.500  m
+      22000  wagon    stopped
+      25100  revolve  stopped
+
+    """
+
+  with_tool(() => {
+    expect run_command("- --only revolve", input: sheet) == CommandResult { stdout }
+  })
+}
+
+test "a set-off at the entered angle gets no line" with scenarios {
+  sheet = waiting(19_000)
+  stdout = """
+    As entered: OVER THE LIMITS
+                            peak  limit  of limit  at ms  corner      x (m)   y (m)
+      speed (m/s)          1.125  1.000      113%   3000  rear left  -4.225  -0.776
+      acceleration (m/s2)  0.477  0.500       96%   3000  rear left  -4.225  -0.776
+      Worst: speed at 3000 ms, at the rear left corner.
+
+    Proposal
+      Stretch the revolve cue to 113%, from 15000 ms to 16950 ms. It still ends at 180.000 deg.
+      Leave the wagon cue at 31000 ms. It still ends at 3.000 m.
+      Start the wagon cue at 1130 ms, not 1000 ms.
+
+    As planned: within the limits
+                            peak  limit  of limit  at ms  corner      x (m)   y (m)
+      speed (m/s)          0.996  1.000      100%   3390  rear left  -4.225  -0.776
+      acceleration (m/s2)  0.374  0.500       75%   3390  rear left  -4.225  -0.776
+      Worst: speed at 3390 ms, at the rear left corner.
+
+    Timeline
+      at ms  cue      action                 for ms     from       to
+          0  revolve  ramp to 13.2743 deg/s    3390    0.000   22.500  deg
+       1130  wagon    wait                    19000   -3.000   -3.000  m
+       3390  revolve  hold at 13.2743 deg/s   10170   22.500  157.500  deg
+      13560  revolve  ramp to 0 deg/s          3390  157.500  180.000  deg
+      16950  revolve  stopped
+      20130  wagon    ramp to 0.6 m/s          2000   -3.000   -2.400  m
+      22130  wagon    hold at 0.6 m/s          8000   -2.400    2.400  m
+      30130  wagon    ramp to 0 m/s            2000    2.400    3.000  m
+      32130  wagon    stopped
+
+    """
+
+  with_tool(() => {
+    expect run_command("-", input: sheet) == CommandResult { stdout }
+  })
+}
