@@ -1,11 +1,13 @@
 // A plain model of the stage, which runs a printed plan as the operators would. It shares no code
 // with the planner, and measures the corners' motion in two ways: by differences of their
 // positions, and by the textbook formulas, which are exact enough to see a billionth.
+import random
 import limits/gaps { Spot }
 import limits/plan { Stretches, stretch_move }
 import limits/search { least_stretch }
 import motion/move { Deck }
 import motion/samples { Sketch, cue_of, move_of, standing_at }
+import profiles/cue { Cue }
 
 data Ramp { start: F64, seconds: F64, speed: F64 }
 data Run { origin: F64, ramps: List<Ramp>, stop: F64 = 0.0 }
@@ -292,4 +294,57 @@ test "in the printed timeline, a following wagon sets off at the entered angle, 
 
   // A step begins within 0.0005 deg of its mark, and runs at most 80 deg, at speeds within 0.005%.
   expect revolve.position(start).is_near(entered.position(called_at), 0.0045)
+}
+
+// So few speeds make many waits, some of them in a row, and many turns without one.
+fn shuttle(seed: u64) -> Cue {
+  var rng = random.new(seed), ramps = List<(Int, Int)>()
+  for _ in 0..12 {
+    ramps.push((100 + 100 * rng.below(15), [-500, 0, 0, 500][rng.below(4)]))
+  }
+
+  cue_of(100 * rng.below(40), 0, ramps + [(100, 0)])
+}
+
+// The model's noise comes off first, so that it doesn't decide how an exact half is rounded.
+fn printed_angle(degrees: F64) -> Text {
+  ((degrees * 1e11).round() / 1e11).to_fixed(3).replace("-0.000", "0.000")
+}
+
+test "the proposal ends with every set-off after a wait that's at another angle, and no other" (
+  revolve_sketch: Sketch,
+  seed: u64,
+  revolve_stretch: Slower,
+  other_stretch: Slower?,
+) {
+  wagon_follows = each(true, false)
+  move = Move { ..move_of(revolve_sketch, revolve_sketch), wagon: shuttle(seed), wagon_follows }
+  stretches = Stretches { revolve: revolve_stretch, wagon: other_stretch else revolve_stretch }
+  generous = Limits { speed: 1_000_000, acceleration: 1_000_000 }
+  plan = Plan(move, stretches, generous)
+  (revolve, entered) = read_timeline(Plan(move, Stretches {}, generous))
+  (_, planned) = read_timeline(plan)
+
+  var expected = List<Text>()
+  for index in 1..entered.ramps.size {
+    (before, step) = (entered.ramps[index - 1], entered.ramps[index])
+    was_still = entered.rates(before.start, during: before.start) == (0.0, 0.0)
+    if not (wagon_follows and was_still and step.speed != 0.0) { continue }
+
+    // At the exact speeds, the revolve does what was entered, by a slower clock.
+    (time, start) = (planned.ramps[index].start, revolve.ramps[0].start)
+    angle = printed_angle(revolve.position(start + (time - start) * 100.0 / F64(revolve_stretch)))
+    entered_angle = printed_angle(revolve.position(step.start))
+    if angle == entered_angle { continue }
+    expected.push(
+      "  After a wait, the wagon sets off at {(time * 1e5).round() / 100.0} ms "
+        + "with the revolve at {angle} deg, not {entered_angle} deg."
+    )
+  }
+
+  report = of_plan(plan)
+  expect report.count("After a wait") == expected.size
+  if expected.size > 0 {
+    expect report.contains("{expected.join("\n")}\n\nAs planned")
+  }
 }
