@@ -14,6 +14,7 @@
 8. No plan brings any part of the wagon more than 1 mm inside the clearance, at any moment, at the exact speeds or the printed ones.
 9. No cue is stretched beyond the stretch limit. If none is given, that's 500% with scenery, and there's none without.
 10. With `wagon follows revolve`, the wagon's cue starts with the revolve at the same angle as in my sheet, at the exact speeds. Without that line, both cues start when I entered them.
+11. With `wagon follows revolve`, if the wagon sets off after a wait with the revolve at another printed angle than in my sheet, the proposal says so.
 
 ## Other rules
 - The revolve has no set size, so a wagon that runs off its edge isn't noticed.

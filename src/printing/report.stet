@@ -82,11 +82,35 @@ fn new_start(plan: Plan) -> Text {
   "  Start the wagon cue at {figures.ms(planned)} ms, not {figures.ms(entered)} ms.\n"
 }
 
+// The revolve's angle as this step of the wagon's cue begins.
+fn angle_at_step(move: Move, index: Size) -> Text {
+  figures.three_places(move.revolve.exact_units_at(move.wagon.step(index).start))
+}
+
+// A wait is stretched with the wagon's cue, so it doesn't follow the revolve as the cue's start
+// does.
+fn changed_set_offs(plan: Plan) -> Text {
+  if not plan.entered.wagon_follows { return "" }
+
+  var text = ""
+  for index in plan.planned.wagon.set_offs_after_waits() {
+    (entered, planned) = (angle_at_step(plan.entered, index), angle_at_step(plan.planned, index))
+    if planned == entered { continue }
+    time = figures.ms(plan.planned.wagon.step(index).start)
+    text.add(
+      "  After a wait, the wagon sets off at {time} ms "
+        + "with the revolve at {planned} deg, not {entered} deg.\n"
+    )
+  }
+
+  text
+}
+
 pub fn of_plan(plan: Plan) -> Text {
   var sections: List<Text> = [as_entered(plan.entered, plan.limits)]
   if plan.planned.is_stretched() {
     changes = Drive.all.map(drive => proposal(plan, drive)).join("")
-    sections.push("Proposal\n{changes}{new_start(plan)}")
+    sections.push("Proposal\n{changes}{new_start(plan)}{changed_set_offs(plan)}")
     sections.push(verdict("As planned", plan.peaks, plan.gaps, plan.limits))
   }
 

@@ -348,3 +348,23 @@ test "the proposal ends with every set-off after a wait that's at another angle,
     expect report.contains("{expected.join("\n")}\n\nAs planned")
   }
 }
+
+test "an angle that ends in exactly half a thousandth is printed as in the timeline" {
+  // The revolve is at such an angle as the wagon's wait ends, and a step begins there if it's
+  // split.
+  wagon = cue_of(0, 0, [(1200, 0), (1000, 500), (1000, 0)])
+  origin = each(0, 1, 22_500, -7000)
+  whole = cue_of(0, origin, [(1000, 1005), (2000, 1005), (1000, 0)])
+  split = cue_of(0, origin, [(1000, 1005), (200, 1005), (1800, 1005), (1000, 0)])
+  expect split.step(2).from_position.abs() % 2000 == 1000
+  angle = figures.three_places(units(split.step(2).from_position))
+
+  move = Move { revolve: whole, wagon, deck: square, wagon_follows: true }
+  generous = Limits { speed: 1_000_000, acceleration: 1_000_000 }
+  for stretch in 101..=130 {
+    expect changed_set_offs(Plan(move, Stretches { revolve: stretch, wagon: stretch }, generous))
+      == ""
+    expect changed_set_offs(Plan(move, Stretches { revolve: stretch }, generous))
+      .ends_with("not {angle} deg.\n")
+  }
+}

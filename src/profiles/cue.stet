@@ -6,6 +6,7 @@ pub module
 
 part proofs/cue
 
+import big { Integer }
 import ./profile { Ms, Profile, Segment, Thousandths, max_ms, travel_per_unit }
 
 // A stretched cue's length as a percentage of the entered one. The top keeps times within an Int.
@@ -44,6 +45,8 @@ pub data Step {
 }
 
 pub fn Step.contains(self, time: Ticks) -> Bool { @start <= time < @end }
+
+fn Step.is_wait(self) -> Bool { @from_speed.entered == 0 and @to_speed.entered == 0 }
 
 // A cue runs from rest to rest. The profile is shared, since a search makes millions of these.
 pub type Cue {
@@ -158,6 +161,17 @@ pub proof fn steps_join_up(cue: Cue, index: Size) {
   claim cue.step(index).from_position == cue.step(index - 1).to_position
 }
 
+// Returns the indexes of the steps that move the drive after one in which it stood still
+// throughout.
+pub fn Cue.set_offs_after_waits(self) -> List<Size> {
+  var indexes = List<Size>()
+  for index in 1..@step_count() {
+    if @step(index - 1).is_wait() and not @step(index).is_wait() { indexes.push(index) }
+  }
+
+  indexes
+}
+
 // Returns the index of the step that's running at this time, or none if the cue isn't running.
 pub fn Cue.find(self, time: Ticks) -> Size? {
   claim (result is not none) == (@start() <= time < @end())
@@ -244,4 +258,17 @@ pub fn Cue.state_at(self, time: Ticks) -> DriveState {
   }
 
   @step(index).ramp().state_at(time)
+}
+
+// Returns the position in units, for printing. It's worked out in integers, since the noise in
+// `state_at` would round the same position up at one stretch and down at another.
+pub fn Cue.exact_units_at(self, time: Ticks) -> F64 {
+  index = @find(time) else return @state_at(time).position
+  step = @step(index)
+  (duration, elapsed) = (step.end - step.start, time - step.start)
+  (from, to) = (i128(step.from_speed.entered), i128(step.to_speed.entered))
+  speeds = Integer.from_i128(2 * from * duration + (to - from) * elapsed)
+  bottom = Integer.from_int(duration).mul_int(@stretch)
+  top = bottom.mul_int(step.from_position).add(speeds.mul_int(elapsed))
+  (top.divide_to_float(bottom) else panic("a position is finite")) / F64(travel_per_unit)
 }

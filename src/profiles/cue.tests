@@ -59,6 +59,23 @@ test "the exact position that's used in proofs is the one that the drive is run 
   claim (cue.position_at(time).top / cue.position_at(time).bottom - 2 * micrometres).abs() <= 2
 }
 
+test "the position that's printed is the exact one, on the largest ramps too" (
+  stretch: Stretch,
+  thousandth: u16,
+) {
+  var profile = Profile.new()
+  profile.ramp(1, 1_000_000_000)
+  profile.ramp(999_999_998, -1_000_000_000)
+  profile.ramp(1, 0)
+  cue = each(crossing(), Cue.new(0, -1_000_000_000, profile)).stretched(stretch)
+  time = cue.end() / 1000 * (thousandth % 1100)
+  position = (cue.exact_units_at(time) * 2e6).round().to_int() else panic("it fits")
+
+  // A float keeps 15 figures.
+  claim (cue.position_at(time).top / cue.position_at(time).bottom - position).abs()
+    <= 1 + position.abs() / 1_000_000_000_000_000
+}
+
 test "a drive rests before and after its cue" {
   cue = crossing()
   expect cue.state_at(0) == DriveState { position: -3.0 }
