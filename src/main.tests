@@ -678,3 +678,148 @@ test "a set-off at the entered angle gets no line" with scenarios {
     expect run_command("-", input: sheet) == CommandResult { stdout }
   })
 }
+
+// Returns a sheet in which the revolve makes three and a quarter turns, and the wagon then runs out
+// between two walls. With `side` at 1.2 m, each is exactly the clearance from it.
+fn portal(side: Str) -> Text {
+  """
+    limit speed 0.6 m/s
+    limit acceleration 0.5 m/s2
+    wagon size 2.4 m long 1.8 m wide
+    revolve cue at 0 ms from 0 deg
+      ramp 3000 ms to 15 deg/s
+      hold 75000 ms
+      ramp 3000 ms to 0 deg/s
+    wagon cue at 81000 ms from 2 m
+      ramp 2000 ms to 0.6 m/s
+      hold 8000 ms
+      ramp 2000 ms to 0 m/s
+    wagon follows revolve
+    limit clearance 0.3 m
+    limit stretch 149%
+    scenery left from -{side} m 5 m to -{side} m 9 m
+    scenery right from {side} m 5 m to {side} m 9 m
+
+    """
+}
+
+test "a portal that the wagon fits exactly doesn't cost the plan" with scenarios {
+  sheet = portal("1.2")
+  stdout = """
+    As entered: OVER THE LIMITS
+                            peak  limit  of limit  at ms  corner      x (m)  y (m)
+      speed (m/s)          0.871  0.600      146%   3000  front left  2.612  2.056
+      acceleration (m/s2)  0.369  0.500       74%   3000  front left  2.612  2.056
+      Worst: speed at 3000 ms, at the front left corner.
+      Gap to left: 0.30 m at 85000 ms.
+      Gap to right: 0.30 m at 85000 ms.
+
+    Proposal
+      Stretch the revolve cue to 146%, from 81000 ms to 118260 ms. It still ends at 1170.000 deg.
+      Leave the wagon cue at 12000 ms. It still ends at 8.000 m.
+      Start the wagon cue at 118260 ms, not 81000 ms.
+
+    As planned: within the limits
+                            peak  limit  of limit   at ms  corner       x (m)  y (m)
+      speed (m/s)          0.600  0.600      100%  120260  front left  -0.900  3.800
+      acceleration (m/s2)  0.300  0.500       60%  118260  front left  -0.900  3.200
+      Worst: speed at 120260 ms, at the front left corner.
+      Gap to left: 0.30 m at 122300 ms.
+      Gap to right: 0.30 m at 122300 ms.
+
+    Timeline
+       at ms  cue      action                       for ms      from        to
+           0  revolve  ramp to 10.2739726027 deg/s    4380     0.000    22.500  deg
+        4380  revolve  hold at 10.2739726027 deg/s  109500    22.500  1147.500  deg
+      113880  revolve  ramp to 0 deg/s                4380  1147.500  1170.000  deg
+      118260  revolve  stopped
+      118260  wagon    ramp to 0.6 m/s                2000     2.000     2.600  m
+      120260  wagon    hold at 0.6 m/s                8000     2.600     7.400  m
+      128260  wagon    ramp to 0 m/s                  2000     7.400     8.000  m
+      130260  wagon    stopped
+
+    """
+
+  with_tool(() => {
+    expect run_command("-", input: sheet) == CommandResult { stdout }
+  })
+}
+
+test "nor does a deeper one cost extra stretch" with scenarios {
+  sheet = """
+    limit speed 0.6 m/s
+    limit acceleration 0.5 m/s2
+    wagon size 2.4 m long 1.8 m wide
+    revolve cue at 0 ms from 90 deg
+      ramp 3000 ms to 15 deg/s
+      hold 45000 ms
+      ramp 3000 ms to 0 deg/s
+    wagon cue at 51000 ms from 2 m
+      ramp 2000 ms to 0.6 m/s
+      hold 13000 ms
+      ramp 2000 ms to 0 m/s
+    wagon follows revolve
+    limit clearance 0.3 m
+    scenery left from -1.2 m 5 m to -1.2 m 12 m
+    scenery right from 1.2 m 5 m to 1.2 m 12 m
+    """
+
+  stdout = """
+    As entered: OVER THE LIMITS
+                            peak  limit  of limit  at ms  corner       x (m)  y (m)
+      speed (m/s)          0.871  0.600      146%   3000  front left  -2.056  2.612
+      acceleration (m/s2)  0.369  0.500       74%   3000  front left  -2.056  2.612
+      Worst: speed at 3000 ms, at the front left corner.
+      Gap to left: 0.30 m at 55000 ms.
+      Gap to right: 0.30 m at 55000 ms.
+
+    Proposal
+      Stretch the revolve cue to 146%, from 51000 ms to 74460 ms. It still ends at 810.000 deg.
+      Leave the wagon cue at 17000 ms. It still ends at 11.000 m.
+      Start the wagon cue at 74460 ms, not 51000 ms.
+
+    As planned: within the limits
+                            peak  limit  of limit  at ms  corner       x (m)  y (m)
+      speed (m/s)          0.600  0.600      100%  76460  front left  -0.900  3.800
+      acceleration (m/s2)  0.300  0.500       60%  74460  front left  -0.900  3.200
+      Worst: speed at 76460 ms, at the front left corner.
+      Gap to left: 0.30 m at 78500 ms.
+      Gap to right: 0.30 m at 78500 ms.
+
+    Timeline
+      at ms  cue      action                       for ms     from       to
+          0  revolve  ramp to 10.2739726027 deg/s    4380   90.000  112.500  deg
+       4380  revolve  hold at 10.2739726027 deg/s   65700  112.500  787.500  deg
+      70080  revolve  ramp to 0 deg/s                4380  787.500  810.000  deg
+      74460  revolve  stopped
+      74460  wagon    ramp to 0.6 m/s                2000    2.000    2.600  m
+      76460  wagon    hold at 0.6 m/s               13000    2.600   10.400  m
+      89460  wagon    ramp to 0 m/s                  2000   10.400   11.000  m
+      91460  wagon    stopped
+
+    """
+
+  with_tool(() => {
+    expect run_command("-", input: sheet) == CommandResult { stdout }
+  })
+}
+
+test "a portal that's 1 mm too narrow on each side has no plan" with scenarios {
+  sheet = portal("1.199")
+  stdout = """
+    As entered: OVER THE LIMITS
+                            peak  limit  of limit  at ms  corner      x (m)  y (m)
+      speed (m/s)          0.871  0.600      146%   3000  front left  2.612  2.056
+      acceleration (m/s2)  0.369  0.500       74%   3000  front left  2.612  2.056
+      Worst: speed at 3000 ms, at the front left corner.
+      Gap to left: 0.29 m at 85000 ms. TOO CLOSE.
+      Gap to right: 0.29 m at 85000 ms. TOO CLOSE.
+
+    No plan: stretching the revolve cue and the wagon cue up to 149% doesn't bring this move within the limits.
+
+    """
+
+  with_tool(() => {
+    expect run_command("-", input: sheet) == CommandResult { exit_code: 1, stdout }
+  })
+}

@@ -55,3 +55,7 @@ END
 # The wagon has to be so slow that the revolve stops before it gets out among these posts.
 { largest; posts 110 1; } | expect 0 40 'wagon cue to 154%'
 { largest; posts 110 1; echo 'limit stretch 153%'; } | expect 1 20 '^No plan'
+
+# Only twelve figures will do for this portal, and finding that out takes a fraction of a second.
+timeout 10 "$PROGRAM" "$(dirname "$0")/portal.cues" > out
+diff "$(dirname "$0")/portal.out" out
