@@ -261,6 +261,16 @@ pub spec fn is_shown_clear(phases: [Phase], deck: Deck, piece: Piece) -> Bool {
   is_searched(phases, deck, piece.line(), F64(piece.clearance) / 1000.0 - 1e-6)
 }
 
+// At no moment is the gap more than 0.999 mm inside the clearance.
+pub spec fn is_always_nearly_clear(phases: [Phase], deck: Deck, piece: Piece) -> Bool {
+  opaque
+  every approach: Approach {
+    if is_approach_of(approach, phases, deck, piece.line()) {
+      approach.metres >= F64(piece.clearance) / 1000.0 - 0.000999
+    }
+  }
+}
+
 pub fn measure_gap(phases: [Phase], deck: Deck, piece: Piece) -> Gap {
   require phases.size > 0
 

@@ -6,7 +6,8 @@ import motion/rounded_move { RoundedMove }
 import profiles/cue { Cue, Stretch, stretching_keeps_positions, unstretched }
 import profiles/rounded { Figures, fewest_figures, is_on_its_marks, most_figures }
 import ./gaps {
-  Gap, find_too_close, first_too_close, is_always_clear, is_shown_clear, measure_gaps,
+  Gap, find_too_close, first_too_close, is_always_clear, is_always_nearly_clear, is_shown_clear,
+  measure_gaps,
 }
 import ./peaks {
   Limits, Peaks, Verdict, check_phases, check_roughly, find_peaks, intervals_per_phase,
@@ -95,6 +96,13 @@ spec fn is_rounded_clear(move: RoundedMove, limits: Limits) -> Bool {
   every piece in limits.scenery { is_always_clear(move.phases(), move.exact.deck, piece) }
 }
 
+spec fn is_rounded_nearly_clear(move: RoundedMove, limits: Limits) -> Bool {
+  opaque
+  every piece in limits.scenery {
+    is_always_nearly_clear(move.phases(), move.exact.deck, piece)
+  }
+}
+
 // The search for each piece's gap has left out no moment, and has found none that's too close.
 spec fn was_cleared(move: Move, limits: Limits) -> Bool {
   opaque
@@ -147,13 +155,18 @@ pub data OverLimit { peaks: Peaks }
 // The exact move may be within the limits, but no timeline that could be printed for it would do.
 pub data NoRounding {}
 
-// The printed speeds keep to the limits and to the positions.
+// The printed speeds keep to the positions, the limits and the clearance. Twelve figures may come
+// just inside the clearance, since there are no more to add.
 spec fn rounds_well(rounded: RoundedMove, limits: Limits) -> Bool {
   opaque
   is_on_its_marks(rounded.revolve)
     and is_on_its_marks(rounded.wagon)
     and is_rounded_within(rounded, limits)
-    and is_rounded_clear(rounded, limits)
+    and if rounded.figures < 12 {
+      is_rounded_clear(rounded, limits)
+    } else {
+      is_rounded_nearly_clear(rounded, limits)
+    }
 }
 
 // Returns the fewest figures that aren't quickly seen to round badly.
@@ -214,6 +227,13 @@ pub fn Plan.new(entered: Move, stretches: Stretches, limits: Limits) -> Plan {
       and is_within(stretch_move(entered, stretches), limits)
       and is_clear(stretch_move(entered, stretches), limits) {
     succeeds
+  }
+
+  // Rounding costs a pair its plan only if no number of figures would do.
+  claim every enough: Figures {
+    if RoundedMove(stretch_move(entered, stretches), enough) returns rounded {
+      if fails NoRounding(_) { not rounds_well(rounded, limits) }
+    }
   }
 
   claim if succeeds {

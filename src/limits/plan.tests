@@ -73,6 +73,57 @@ test "a speed gets more figures if rounding it would carry the wagon inside the 
 }
 
 type Slower = Int where 101 <= it <= 300
+type Quarters = Int where 1 <= it <= 400
+type Seconds = Int where 1 <= it <= 140
+type Clearance = Int where 1 <= it <= 500
+
+// Returns the wall between these two spots, once they're turned about the centre.
+fn turned_wall(from: Spot, to: Spot, quarters: Int, clearance: Limit) -> Piece {
+  var wall = Piece { name: "wall", from, to, clearance }
+  for _ in 0..quarters % 4 {
+    wall.from = Spot { x: -wall.from.y, y: wall.from.x }
+    wall.to = Spot { x: -wall.to.y, y: wall.to.x }
+  }
+
+  wall
+}
+
+test "scenery that the exact speeds only just clear never costs a pair its plan" (
+  quarters: Quarters,
+  run_seconds: Seconds,
+  clearance: Clearance,
+  revolve_stretch: Slower,
+  wagon_stretch: Slower,
+) {
+  set_time_limit(120s)
+
+  // The revolve turns and stops. The wagon then runs out between two walls, and parks at a third.
+  revolve = cue_of(0, 0, [(1000, 15_000), (quarters * 6000 - 1000, 15_000), (1000, 0)])
+  wagon = cue_of(revolve.end() / 100, 2000, [(1000, 600), (run_seconds * 1000, 600), (1000, 0)])
+  move = Move { revolve, wagon, deck: Deck { length: 2.0, width: 1.0 }, wagon_follows: true }
+  (side, end) = (500 + clearance, 3600 + run_seconds * 600 + clearance)
+  scenery: List<Piece> = [
+    turned_wall(Spot { x: 4000, y: side }, Spot { x: end, y: side }, quarters, clearance),
+    turned_wall(Spot { x: 4000, y: -side }, Spot { x: end, y: -side }, quarters, clearance),
+    turned_wall(Spot { x: end, y: -side }, Spot { x: end, y: side }, quarters, clearance),
+  ]
+
+  stretches = Stretches { revolve: revolve_stretch, wagon: wagon_stretch }
+  plan = Plan(move, stretches, Limits { speed: 9000, acceleration: 9000, scenery })
+  expect plan.gaps.all(gap => gap.reading == F64(clearance) * 1e6)
+
+  // The timeline has the fewest figures that keep the clearance. If none do, it has twelve, and
+  // comes nowhere near using up the 1 mm that those may.
+  for figures in fewest_figures..=most_figures {
+    rounded = RoundedMove(plan.planned, figures)
+    gaps = measure_gaps(rounded.phases(), move.deck, scenery)
+    if figures == 12 or not rounded.drifts() and first_too_close(gaps, scenery) is none {
+      expect plan.printed == rounded
+      expect gaps.all(gap => gap.reading >= F64(clearance) * 1e6 - 1e3)
+      return
+    }
+  }
+}
 
 fn limit_just_above(peak: Peak) -> Limit {
   ((peak.reading / 1e6).to_int() else panic("it's small")) + 1

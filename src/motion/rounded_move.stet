@@ -6,16 +6,18 @@ import ./move { Drive, Move, Phase }
 
 pub type RoundedMove {
   pub readonly exact: Move,
+  pub readonly figures: Figures,
   pub readonly revolve: RoundedCue,
   pub readonly wagon: RoundedCue,
 }
   claim @revolve.exact == @exact.revolve and @wagon.exact == @exact.wagon
 
 pub fn RoundedMove.new(exact: Move, figures: Figures) -> RoundedMove {
-  claim identical(result.exact, exact)
+  claim identical(result.exact, exact) and result.figures == figures
 
   RoundedMove {
     exact,
+    figures,
     revolve: RoundedCue(exact.revolve, figures),
     wagon: RoundedCue(exact.wagon, figures),
   }
