@@ -1,6 +1,7 @@
 # Notes
 
 ## Open questions
+- **May fewer than twelve figures use the 1 mm of rule 8, if twelve break a speed or acceleration limit?** The ticket about portals lets only twelve figures use it, so such a pair is passed over. That falls short of its wish that rounding never costs a pair on account of the scenery. It takes scenery that's exactly at the clearance, together with a very short ramp that's exactly at the acceleration limit, such as 1.399 to 1.448 m/s in 1 ms, stretched to 140%, under 25 m/s2.
 - **What should `wagon follows revolve` do if the wagon's cue starts before the revolve's?** Stretching that offset would start the wagon earlier than it was entered, perhaps before 0 ms, which rule 2 forbids. So its start stays where it is, with `--only revolve` too. Rule 10 still holds, since the revolve hasn't set off.
 
 ## Rules that must always hold
@@ -15,6 +16,7 @@
 9. No cue is stretched beyond the stretch limit. If none is given, that's 500% with scenery, and there's none without.
 10. With `wagon follows revolve`, the wagon's cue starts with the revolve at the same angle as in my sheet, at the exact speeds. Without that line, both cues start when I entered them.
 11. With `wagon follows revolve`, if the wagon sets off after a wait with the revolve at another printed angle than in my sheet, the proposal says so.
+12. If a pair's exact speeds keep the clearance, rounding them never costs that pair on account of the scenery, so long as twelve figures keep it within the other limits and on its positions.
 
 ## Other rules
 - The revolve has no set size, so a wagon that runs off its edge isn't noticed.
@@ -24,8 +26,8 @@
 - Of two plans that add the same time, the one that stretches the revolve less is offered.
 - The timeline calls a hold at rest a "wait".
 - Stretched times are printed exactly, so they may have hundredths of a millisecond.
-- Printed speeds are rounded to the nearest, a half away from zero, and keep at least three decimals. A timeline has the fewest figures, from five to twelve, that keep it within the limits, clear of the scenery and on its positions. If none do, that pair of stretches is passed over. Twelve keep it on its positions for 100,000,000 deg or m of travel.
-- The printed speeds are held to the clearance itself, and don't use the 1 mm of rule 8. So a stretched wagon that parks exactly at the clearance may get speeds of ten figures or so.
+- Printed speeds are rounded to the nearest, a half away from zero, and keep at least three decimals. A timeline has the fewest figures, from five to twelve, that keep it within the limits, clear of the scenery and on its positions. If none do, but twelve fail only on the clearance, it has twelve. Otherwise that pair of stretches is passed over. Twelve keep it on its positions for 100,000,000 deg or m of travel.
+- The printed speeds are held to the clearance itself, and only that last resort of twelve figures uses the 1 mm of rule 8. So a stretched wagon that parks exactly at the clearance may get speeds of ten figures or so.
 - A pair of stretches may also be passed over if it's seen to break a limit between two samples.
 - The timeline calls a ramp a hold if its two printed speeds are equal.
 - A move that's exactly at a limit is within it. Speeds, accelerations and gaps are compared to nine decimals.

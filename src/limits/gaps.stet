@@ -271,6 +271,12 @@ pub spec fn is_always_nearly_clear(phases: [Phase], deck: Deck, piece: Piece) ->
   }
 }
 
+// Every moment is in a span whose bound is less than 1 mm inside the clearance.
+pub spec fn is_shown_nearly_clear(phases: [Phase], deck: Deck, piece: Piece) -> Bool {
+  opaque
+  is_searched(phases, deck, piece.line(), F64(piece.clearance) / 1000.0 - 0.000999)
+}
+
 pub fn measure_gap(phases: [Phase], deck: Deck, piece: Piece) -> Gap {
   require phases.size > 0
 
@@ -339,6 +345,18 @@ pub fn find_too_close(phases: [Phase], deck: Deck, scenery: [Piece]) -> TooClose
   }
 
   none
+}
+
+// The rules let a plan come 1 mm inside the clearance. This many metres leave room for `precision`.
+const leeway = 0.000999
+
+pub fn comes_past_leeway(phases: [Phase], deck: Deck, piece: Piece) -> Bool {
+  require phases.size > 0
+  claim if is_always_nearly_clear(phases, deck, piece) { not result }
+  claim if not result { is_shown_nearly_clear(phases, deck, piece) }
+
+  enough = F64(piece.clearance) / 1000.0 - leeway
+  nearest(phases, deck, piece.line(), enough).metres < enough
 }
 
 // Checks a single moment of the move.

@@ -41,6 +41,16 @@ test "a gap that equals the clearance is clear, however many turns the revolve s
   }
 }
 
+test "the leeway is just under 1 mm" {
+  move = run_along(0)
+  expect not comes_past_leeway(move.phases(), deck, post(3300, 0))
+  expect comes_past_leeway(move.phases(), deck, post(3299, 0))
+  expect comes_past_leeway(move.phases(), deck, Piece { ..post(3000, 0), clearance: 1 })
+
+  // This post is 0.9 mm inside the clearance of the front left corner.
+  expect not comes_past_leeway(move.phases(), deck, post(3299, 508))
+}
+
 test "a piece that lies under the wagon, or right across it, has no gap" {
   piece = each(wall(-100, 0, 100, 0), wall(0, -9000, 0, 9000))
   expect gap_to(run_along(0), piece) == Gap { reading: 0.0, time: 5000 }

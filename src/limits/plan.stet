@@ -6,8 +6,8 @@ import motion/rounded_move { RoundedMove }
 import profiles/cue { Cue, Stretch, stretching_keeps_positions, unstretched }
 import profiles/rounded { Figures, fewest_figures, is_on_its_marks, most_figures }
 import ./gaps {
-  Gap, find_too_close, first_too_close, is_always_clear, is_always_nearly_clear, is_shown_clear,
-  measure_gaps,
+  Gap, comes_past_leeway, find_too_close, first_too_close, is_always_clear, is_always_nearly_clear,
+  is_shown_clear, is_shown_nearly_clear, measure_gaps,
 }
 import ./peaks {
   Limits, Peaks, Verdict, check_phases, check_roughly, find_peaks, intervals_per_phase,
@@ -109,9 +109,16 @@ spec fn was_cleared(move: Move, limits: Limits) -> Bool {
   every piece in limits.scenery { is_shown_clear(move.phases(), move.deck, piece) }
 }
 
+// The same, except that twelve figures may come up to 1 mm inside the clearance.
 spec fn was_rounded_cleared(move: RoundedMove, limits: Limits) -> Bool {
   opaque
-  every piece in limits.scenery { is_shown_clear(move.phases(), move.exact.deck, piece) }
+  every piece in limits.scenery {
+    if move.figures < 12 {
+      is_shown_clear(move.phases(), move.exact.deck, piece)
+    } else {
+      is_shown_nearly_clear(move.phases(), move.exact.deck, piece)
+    }
+  }
 }
 
 pub type Plan {
@@ -184,12 +191,17 @@ fn first_promising(planned: Move, limits: Limits) -> Figures {
   fail NoRounding {}
 }
 
+// Where the exact speeds only just clear a piece, any rounding of them may graze its clearance. So
+// twelve figures, which are tried last, may use the leeway.
 fn keeps_clear(rounded: RoundedMove, limits: Limits) -> Bool {
-  claim if is_rounded_clear(rounded, limits) { result }
+  claim if rounded.figures < 12 and is_rounded_clear(rounded, limits) { result }
+  claim if rounded.figures == 12 and is_rounded_nearly_clear(rounded, limits) { result }
   claim if result { was_rounded_cleared(rounded, limits) }
 
-  limits.scenery.is_empty()
-    or find_too_close(rounded.phases(), rounded.exact.deck, limits.scenery) is none
+  if limits.scenery.is_empty() { return true }
+  (phases, deck) = (rounded.phases(), rounded.exact.deck)
+  if rounded.figures < most_figures { return find_too_close(phases, deck, limits.scenery) is none }
+  not limits.scenery.any(piece => comes_past_leeway(phases, deck, piece))
 }
 
 // Rounding a speed either way can take a corner over a limit, the wagon inside a clearance or a
@@ -205,7 +217,9 @@ fn round_within(planned: Move, limits: Limits, least: Figures) -> RoundedMove {
   }
 
   claim every enough: Figures {
-    if least <= enough and rounds_well(RoundedMove(planned, enough), limits) { succeeds }
+    if least <= enough and rounds_well(RoundedMove(planned, enough), limits) {
+      succeeds and result.figures <= enough
+    }
   }
 
   // The entered speeds are printed exactly.
@@ -236,6 +250,13 @@ pub fn Plan.new(entered: Move, stretches: Stretches, limits: Limits) -> Plan {
     }
   }
 
+  // A timeline has the fewest that would do, so it has twelve only if no fewer keep the clearance.
+  claim every enough: Figures {
+    if RoundedMove(stretch_move(entered, stretches), enough) returns rounded {
+      if succeeds and rounds_well(rounded, limits) { result.printed.figures <= enough }
+    }
+  }
+
   claim if succeeds {
     identical(result.entered, entered)
       and result.limits == limits
@@ -244,6 +265,7 @@ pub fn Plan.new(entered: Move, stretches: Stretches, limits: Limits) -> Plan {
 
   planned = stretch_move(entered, stretches)
   proof following_keeps_angle(entered, stretches)
+  prove identical(planned, stretch_move(entered, stretches))
   phases = planned.phases()
   rough = check_roughly(phases, planned.deck, limits)
   if not rough.is_within { fail OverLimit { peaks: rough.peaks } }

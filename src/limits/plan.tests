@@ -125,6 +125,21 @@ test "scenery that the exact speeds only just clear never costs a pair its plan"
   }
 }
 
+test "twelve figures may graze the clearance, but not if they break a limit too" {
+  // At 140%, the 1 ms ramp is exactly 25 m/s2. Eight figures keep to that, and twelve don't.
+  revolve = cue_of(0, 0, [(1000, 15_000), (479_000, 15_000), (1000, 0)])
+  wagon = cue_of(481_000, 2000, [(1000, 1399), (1, 1448), (9000, 0)])
+  move = Move { revolve, wagon, deck: Deck { length: 2.0, width: 1.0 }, wagon_follows: true }
+  stretches = Stretches { revolve: 146, wagon: 140 }
+  limits = Limits { speed: 9000, acceleration: 25_000 }
+  expect Plan(move, stretches, limits).printed.figures == 8
+
+  portal = [-800, 800].map(y => turned_wall(Spot { x: 4000, y }, Spot { x: 12_000, y }, 0, 300))
+  expect Plan.new(move, stretches, Limits { ..limits, scenery: portal }) fails NoRounding {}
+  gentler = Limits { ..limits, acceleration: 25_001, scenery: portal }
+  expect Plan(move, stretches, gentler).printed.figures == 12
+}
+
 fn limit_just_above(peak: Peak) -> Limit {
   ((peak.reading / 1e6).to_int() else panic("it's small")) + 1
 }
