@@ -823,3 +823,12 @@ test "a portal that's 1 mm too narrow on each side has no plan" with scenarios {
     expect run_command("-", input: sheet) == CommandResult { exit_code: 1, stdout }
   })
 }
+
+test "a mistyped 'wagon follows revolve' is told that form too" with scenarios {
+  forms =
+    "'wagon size N m long N m wide' or 'wagon cue at N ms from N m' or 'wagon follows revolve'"
+  with_tool(() => {
+    expect run_command("-", input: crossing + "wagon follow revolve\n")
+      == refused("line 15: expected {forms}")
+  })
+}
