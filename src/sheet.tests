@@ -206,6 +206,19 @@ test "the wagon follows only the revolve, and only once" {
     == (4, "expected 'wagon size N m long N m wide' or 'wagon cue at N ms from N m'")
 }
 
+test "a line with a slip after its first word is told the form that was meant" {
+  form = each(Heading.all.map(heading => heading.form) + [scenery_form])
+  var words = form.replace("NAME", "mast").replace("N", "100").words().map(word => Text(word))
+  at = each(1..words.size)
+  match each(0..3) {
+    0 => _ = words.remove(at)
+    1 => words.insert(at, "the")
+    else => words.truncate(at)
+  }
+
+  expect mistake_in(words.join(" ")).1.contains("'{form}'")
+}
+
 const hidden_line = "the comment holds a line break other than LF or CR LF, with text after it"
 
 test "a step isn't lost in a comment that ends with a lone CR" {
