@@ -36,7 +36,7 @@
 - A gap's time is when the wagon first comes that near, going by the gap before it's rounded down. Two passes tie if their gaps are within about 0.00001 mm.
 - Without a plan, the entered move's peaks and gaps are printed, and no timeline.
 - A sheet has one speed limit, one acceleration limit, one size and one cue for each drive, and at most one of each other limit and of `wagon follows revolve`, in any order. Steps belong to the cue above them, whatever lies between. Only one mistake is reported: the first line that can't be read, or else a missing line, an unfinished cue or a move that's too large for scenery.
-- A mistaken line that begins `wagon follows` is told that line's form. Any other mistaken `wagon` line is told only the forms of the size and the cue.
+- A mistaken line that begins `wagon follows` is told that line's form. Any other mistaken `wagon` line is told all three forms: the size, the cue and `wagon follows revolve`.
 - Names of scenery that differ only in case are different names.
 - If `--only` is given twice, the last one counts.
 - Lines end with LF or CR LF. A comment is refused if it has text after any other kind of line break, since that text may look like a line of its own.

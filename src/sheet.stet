@@ -164,11 +164,9 @@ fn Draft.add_line(edit self, line: Int, words: [Str]) {
   }
 }
 
-// 'wagon follows revolve' isn't listed, so that it changes no answer for a sheet that doesn't try
-// it.
 fn unknown_line(keyword: Str) -> BadLine {
   forms = Heading.all
-    .filter(heading => heading != :wagon_follows and heading.form.starts_with("{keyword} "))
+    .filter(heading => heading.form.starts_with("{keyword} "))
     .map(heading => "'{heading.form}'")
   if forms.is_empty() {
     return BadLine {

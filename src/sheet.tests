@@ -203,7 +203,7 @@ test "the wagon follows only the revolve, and only once" {
     == (1, "expected '{follows}'")
   expect mistake_in("revolve follows wagon") == (1, "expected 'revolve cue at N ms from N deg'")
   expect mistake_after("1.8 m wide", "1.8 m")
-    == (4, "expected 'wagon size N m long N m wide' or 'wagon cue at N ms from N m'")
+    == (4, "expected 'wagon size N m long N m wide' or 'wagon cue at N ms from N m' or '{follows}'")
 }
 
 test "a line with a slip after its first word is told the form that was meant" {
