@@ -2,7 +2,6 @@
 
 ## Open questions
 - **May fewer than twelve figures use the 1 mm of rule 8, if twelve break a speed or acceleration limit?** The ticket about portals lets only twelve figures use it, so such a pair is passed over. That falls short of its wish that rounding never costs a pair on account of the scenery. It takes scenery that's exactly at the clearance, together with a very short ramp that's exactly at the acceleration limit, such as 1.399 to 1.448 m/s in 1 ms, stretched to 140%, under 25 m/s2.
-- **What should `wagon follows revolve` do if the wagon's cue starts before the revolve's?** Stretching that offset would start the wagon earlier than it was entered, perhaps before 0 ms, which rule 2 forbids. So its start stays where it is, with `--only revolve` too. Rule 10 still holds, since the revolve hasn't set off.
 
 ## Rules that must always hold
 1. No plan is offered in which a corner of the wagon, at any sampled moment, moves or accelerates faster over the floor than the limits allow. That goes for the speeds as they're printed, too.
@@ -21,6 +20,7 @@
 ## Other rules
 - The revolve has no set size, so a wagon that runs off its edge isn't noticed.
 - A wait inside a cue is stretched with the rest of it.
+- The plan doesn't remark on a following wagon that keeps its start because its cue starts first.
 - "As planned" gives the peaks and the gaps of the exact speeds, and not of the printed ones.
 - From 1000% up, stretches have three significant figures: 1000%, 1010% and so on.
 - Of two plans that add the same time, the one that stretches the revolve less is offered.
