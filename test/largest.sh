@@ -58,3 +58,20 @@ hold 1 ms
 END
 grep -q 'revolve cue to 494000000%' out
 grep -q '^  Start the wagon cue at 4939999995060001 ms, not 1000000000 ms' out
+
+# Each of 1,000 set-offs gets its line, during the longest and fastest ramps that can be entered.
+{
+  cat <<END
+limit speed 0.025 m/s
+limit acceleration 1000000 m/s2
+wagon size 2 m long 2 m wide
+wagon follows revolve
+revolve cue at 0 ms from 0 deg
+ramp 999999999 ms to 1000000 deg/s
+ramp 1 ms to 0 deg/s
+wagon cue at 500000000 ms from 0 m
+END
+  for _ in $(seq 1000); do printf 'hold 400000 ms\nramp 1 ms to 0.001 m/s\nramp 1 ms to 0 m/s\n'; done
+} > waits
+"$PROGRAM" waits --only revolve > out
+test "$(grep -c '^  After a wait' out)" = 1000
