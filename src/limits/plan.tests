@@ -116,9 +116,10 @@ test "scenery that the exact speeds only just clear never costs a pair its plan"
   // comes nowhere near using up the 1 mm that those may.
   for figures in fewest_figures..=most_figures {
     rounded = RoundedMove(plan.planned, figures)
-    gaps = measure_gaps(rounded.phases(), move.deck, scenery)
-    if figures == 12 or not rounded.drifts() and first_too_close(gaps, scenery) is none {
+    is_outside = find_too_close(rounded.phases(), move.deck, scenery) is none
+    if figures == 12 or not rounded.drifts() and is_outside {
       expect plan.printed == rounded
+      gaps = measure_gaps(rounded.phases(), move.deck, scenery)
       expect gaps.all(gap => gap.reading >= F64(clearance) * 1e6 - 1e3)
       return
     }
