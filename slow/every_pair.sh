@@ -3,6 +3,6 @@
 set -eu
 
 code=0
-out=$("$PROGRAM" "$(dirname "$0")/../test/extreme.cues") || code=$?
+out=$("$PROGRAM" "$(dirname "$0")/../test/sheets/extreme.cues") || code=$?
 test "$code" = 1
 echo "$out" | grep -q '^No plan'

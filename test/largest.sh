@@ -29,14 +29,14 @@ test "$(grep -c ' ms to \| ramp to \| hold at ' out)" = 2004  # 2 stretches and 
 # Each cue is taken to its greatest stretch without overflowing. slow/every_pair.sh does both.
 for cue in revolve wagon; do
   code=0
-  "$PROGRAM" "$(dirname "$0")/extreme.cues" --only "$cue" > out || code=$?
+  "$PROGRAM" "$(dirname "$0")/sheets/extreme.cues" --only "$cue" > out || code=$?
   test "$code" = 1
   grep -q '^No plan' out
 done
 
 # So is the start of a wagon that follows the revolve from as far behind as it can.
 {
-  sed 's/^revolve cue at 1000000000/revolve cue at 0/' "$(dirname "$0")/extreme.cues"
+  sed 's/^revolve cue at 1000000000/revolve cue at 0/' "$(dirname "$0")/sheets/extreme.cues"
   echo 'wagon follows revolve'
 } > following
 code=0

@@ -4,4 +4,4 @@ set -eu
 
 here=$(dirname "$0")
 "$PROGRAM" "$here/../examples/crossing.cues" > out
-diff "$here/crossing.out" out
+diff "$here/reports/crossing.out" out

@@ -57,5 +57,5 @@ END
 { largest; posts 110 1; echo 'limit stretch 153%'; } | expect 1 20 '^No plan'
 
 # Only twelve figures will do for this portal, and finding that out takes a fraction of a second.
-timeout 10 "$PROGRAM" "$(dirname "$0")/portal.cues" > out
-diff "$(dirname "$0")/portal.out" out
+timeout 10 "$PROGRAM" "$(dirname "$0")/sheets/portal_after_99_turns.cues" > out
+diff "$(dirname "$0")/reports/portal_after_99_turns.out" out

@@ -1,0 +1,28 @@
+As entered: OVER THE LIMITS
+                        peak  limit  of limit  at ms  corner      x (m)   y (m)
+  speed (m/s)          1.125  1.000      113%   3000  rear left  -4.225  -0.776
+  acceleration (m/s2)  0.477  0.500       96%   3000  rear left  -4.225  -0.776
+  Worst: speed at 3000 ms, at the rear left corner.
+
+Proposal
+  Stretch the revolve cue to 113%, from 15000 ms to 16950 ms. It still ends at 180.000 deg.
+  Leave the wagon cue at 31000 ms. It still ends at 3.000 m.
+  Start the wagon cue at 1130 ms, not 1000 ms.
+
+As planned: within the limits
+                        peak  limit  of limit  at ms  corner      x (m)   y (m)
+  speed (m/s)          0.996  1.000      100%   3390  rear left  -4.225  -0.776
+  acceleration (m/s2)  0.374  0.500       75%   3390  rear left  -4.225  -0.776
+  Worst: speed at 3390 ms, at the rear left corner.
+
+Timeline
+  at ms  cue      action                 for ms     from       to
+      0  revolve  ramp to 13.2743 deg/s    3390    0.000   22.500  deg
+   1130  wagon    wait                    19000   -3.000   -3.000  m
+   3390  revolve  hold at 13.2743 deg/s   10170   22.500  157.500  deg
+  13560  revolve  ramp to 0 deg/s          3390  157.500  180.000  deg
+  16950  revolve  stopped
+  20130  wagon    ramp to 0.6 m/s          2000   -3.000   -2.400  m
+  22130  wagon    hold at 0.6 m/s          8000   -2.400    2.400  m
+  30130  wagon    ramp to 0 m/s            2000    2.400    3.000  m
+  32130  wagon    stopped
