@@ -79,12 +79,57 @@ test "the example is planned from a file or from standard input" {
   expect run_sheet(crossing_example) == planned("crossing")
 }
 
+test "a file with a byte-order mark and CR LF is planned like any other" {
+  saved = "\u{feff}" + crossing().lines().join("\r\n") + "\r\n"
+  expect run_with_files("act2.cues", [("act2.cues", saved)]) == planned("crossing")
+}
+
 test "input that can't be used exits with 2" {
   expect run_with_files("binary", [("binary", [u8(255)])]) == refused("the sheet isn't UTF-8")
   expect run_with_files("x", []) == refused("\"x\": no such file or folder")
   expect run_sheet("") == refused("the sheet has no 'limit speed N m/s' line")
   expect run_sheet("\nlimit speed 0 m/s") == refused("line 2: '0' has to be above 0")
   expect run_sheet(crossing(), "--only both").exit_code == 2
+}
+
+test "a cue that doesn't end at rest is refused at its first line" {
+  sheet = """
+    limit speed 1 m/s
+    limit acceleration 0.5 m/s2
+    wagon size 2.4 m long 1.8 m wide
+    revolve cue at 0 ms from 0 deg
+      ramp 3000 ms to 15 deg/s
+      hold 9000 ms
+      ramp 3000 ms to 0 deg/s
+    wagon cue at 2000 ms from -3 m
+      ramp 2000 ms to 0.6 m/s
+      hold 8000 ms
+      ramp 2000 ms to 0.1 m/s
+    """
+
+  expect run_sheet(sheet) == refused("line 8: the wagon cue has to end with a ramp to 0 m/s")
+}
+
+test "scenery is refused if the revolve travels just over 100 turns" {
+  sheet = """
+    limit speed 1 m/s
+    limit acceleration 0.5 m/s2
+    wagon size 2.4 m long 1.8 m wide
+    revolve cue at 0 ms from 0 deg
+      ramp 3000 ms to 15 deg/s
+      hold 2397001 ms
+      ramp 3000 ms to 0 deg/s
+    wagon cue at 2000 ms from -3 m
+      ramp 2000 ms to 0.6 m/s
+      hold 8000 ms
+      ramp 2000 ms to 0 m/s
+    limit clearance 0.3 m
+    scenery left from 4 m 0.8 m to 12 m 0.8 m
+    scenery right from 4 m -0.8 m to 12 m -0.8 m
+    """
+
+  expect run_sheet(sheet)
+    == refused("scenery can't be checked if the revolve travels over 100 turns")
 }
 
 test "scenery without a clearance is refused" {
@@ -139,6 +184,10 @@ test "without a plan, there's no timeline" {
   expect run_sheet(crossing(), "--only wagon") == no_plan("crossing_only_wagon")
 }
 
+test "if --only is given twice, the last one counts" {
+  expect run_sheet(crossing(), "--only revolve --only wagon") == no_plan("crossing_only_wagon")
+}
+
 test "a stretch limit moves the stretch to the other cue" {
   expect run_sheet(crossing() + "limit stretch 134%\n") == planned("stretch_limit")
 }
@@ -149,6 +198,54 @@ test "the stretch limit is named if there's no plan" {
   expect ran.stdout.ends_with(
     "\nNo plan: stretching the revolve cue up to 145% doesn't bring this move within the limits.\n"
   )
+}
+
+test "a stretch over 1000% has three significant figures" {
+  sheet = """
+    limit speed 0.07 m/s
+    limit acceleration 1 m/s2
+    wagon size 2 m long 1 m wide
+    revolve cue at 0 ms from 0 deg
+      hold 1000 ms
+    wagon cue at 0 ms from 0 m
+      ramp 1000 ms to 1 m/s
+      ramp 1000 ms to 0 m/s
+    """
+
+  expect run_sheet(sheet, "--only wagon") == planned("large_stretch")
+}
+
+test "of two plans that add the same time, the one that spares the revolve is printed" {
+  sheet = """
+    limit speed 1.284 m/s
+    limit acceleration 9 m/s2
+    wagon size 2 m long 1 m wide
+    revolve cue at 0 ms from 0 deg
+      ramp 1000 ms to 20 deg/s
+      ramp 1000 ms to 0 deg/s
+    wagon cue at 0 ms from 0 m
+      ramp 1000 ms to 1 m/s
+      ramp 1000 ms to 0 m/s
+    """
+
+  expect run_sheet(sheet) == planned("tied_plans")
+}
+
+test "a stretch is passed over if every rounding of its speeds breaks a limit" {
+  // At 300%, the 1 ms ramp is exactly at the acceleration limit.
+  sheet = """
+    limit speed 2 m/s
+    limit acceleration 1 m/s2
+    wagon size 2 m long 1 m wide
+    revolve cue at 0 ms from 0 deg
+      hold 1000 ms
+    wagon cue at 1000 ms from -3 m
+      ramp 2000 ms to 2.999 m/s
+      ramp 1 ms to 3.008 m/s
+      ramp 1000 ms to 0 m/s
+    """
+
+  expect run_sheet(sheet, "--only wagon") == planned("passed_over")
 }
 
 // Scenery
@@ -267,6 +364,30 @@ test "a deep portal that the wagon fits exactly costs no extra stretch" {
     """
 
   expect run_sheet(sheet) == planned("deep_portal")
+}
+
+test "a pair is passed over if twelve figures break a limit, and fewer graze the clearance" {
+  // With the wagon at 140%, its 1 ms ramp is exactly at the acceleration limit. It gets 141%.
+  sheet = """
+    limit speed 1.1 m/s
+    limit acceleration 25 m/s2
+    wagon size 2 m long 1 m wide
+    revolve cue at 0 ms from 0 deg
+      ramp 1000 ms to 30 deg/s
+      hold 239000 ms
+      ramp 1000 ms to 0 deg/s
+    wagon cue at 241000 ms from 2 m
+      ramp 2000 ms to 1.399 m/s
+      ramp 1 ms to 1.448 m/s
+      ramp 9000 ms to 0 m/s
+    wagon follows revolve
+    limit clearance 0.3 m
+    limit stretch 160%
+    scenery left from 4 m 0.8 m to 12 m 0.8 m
+    scenery right from 4 m -0.8 m to 12 m -0.8 m
+    """
+
+  expect run_sheet(sheet) == planned("passed_over_at_portal")
 }
 
 // A wagon that follows the revolve
