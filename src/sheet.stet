@@ -1,7 +1,7 @@
 // Reads a cue sheet, the text in which the engineer enters a move. README.md shows the format.
 import unicode
-import limits/gaps { Piece, Spot, excess_of }
-import limits/peaks { Limit, Limits, StretchLimit }
+import limits/gaps { excess_of }
+import limits/limits { Limit, Limits, Piece, Spot, StretchLimit }
 import motion/move { Deck, Drive, Move }
 import profiles/cue { Cue }
 import profiles/profile { Ms, Profile, SegmentMs, Thousandths, max_ms, max_thousandths }

@@ -11,18 +11,8 @@ import motion/move { Deck, Move, Phase }
 import motion/shapes { Line }
 import motion/sweep { Place, bound_on_gap, place_after }
 import profiles/cue { Ticks, seconds, ticks_per_ms, units }
-import profiles/profile { Thousandths, travel_per_unit }
-import ./peaks { Limit, Reading, as_reading, reading }
-
-// A point on the floor, in millimetres.
-pub data Spot { x: Thousandths, y: Thousandths }
-
-// The wagon has to keep `clearance` millimetres from the line between the two spots.
-pub data Piece { name: Text, from: Spot, to: Spot, clearance: Limit }
-
-fn Spot.in_metres(self) -> Vector { Vector { x: F64(@x), y: F64(@y) } / 1000.0 }
-
-fn Piece.line(self) -> Line { Line { from: @from.in_metres(), to: @to.in_metres() } }
+import profiles/profile { travel_per_unit }
+import ./limits { Limit, Piece, Reading, as_reading, reading }
 
 // The work of measuring grows with a move's size, and so does the noise of floats.
 pub table Excess | message: Str {
@@ -243,7 +233,7 @@ pub data Gap { reading: Reading, time: Ticks }
 
 fn gap_reading(metres: F64) -> Reading { (metres * 1e9).round() }
 
-pub fn Piece.is_too_close(self, gap: Gap) -> Bool { gap.reading < as_reading(@clearance) }
+pub fn Gap.is_too_close(self, piece: Piece) -> Bool { @reading < as_reading(piece.clearance) }
 
 // At no moment is the gap under the clearance, to nine decimals.
 pub spec fn is_always_clear(phases: [Phase], deck: Deck, piece: Piece) -> Bool {
@@ -287,8 +277,8 @@ pub fn measure_gap(phases: [Phase], deck: Deck, piece: Piece) -> Gap {
       and is_searched(phases, deck, piece.line(), approach.metres)
   }
 
-  claim if is_always_clear(phases, deck, piece) { not piece.is_too_close(result) }
-  claim if not piece.is_too_close(result) { is_shown_clear(phases, deck, piece) }
+  claim if is_always_clear(phases, deck, piece) { not result.is_too_close(piece) }
+  claim if not result.is_too_close(piece) { is_shown_clear(phases, deck, piece) }
 
   line = piece.line()
   best = nearest(phases, deck, line, enough: F64.infinity())
@@ -303,11 +293,11 @@ pub fn measure_gaps(phases: [Phase], deck: Deck, scenery: [Piece]) -> List<Gap> 
   require phases.size > 0
   claim result.size == scenery.size
   claim every i, piece in scenery {
-    if is_always_clear(phases, deck, piece) { not piece.is_too_close(result[i]) }
+    if is_always_clear(phases, deck, piece) { not result[i].is_too_close(piece) }
   }
 
   claim every i, piece in scenery {
-    if not piece.is_too_close(result[i]) { is_shown_clear(phases, deck, piece) }
+    if not result[i].is_too_close(piece) { is_shown_clear(phases, deck, piece) }
   }
 
   scenery.map(piece => measure_gap(phases, deck, piece))
@@ -319,10 +309,10 @@ pub data TooClose { piece: Size, time: Ticks }
 // Takes the gaps that `measure_gaps` gave for this scenery.
 pub fn first_too_close(gaps: [Gap], scenery: [Piece]) -> TooClose? {
   require gaps.size == scenery.size
-  claim (result is none) == every i, piece in scenery { not piece.is_too_close(gaps[i]) }
+  claim (result is none) == every i, piece in scenery { not gaps[i].is_too_close(piece) }
 
   for index, piece in scenery {
-    if piece.is_too_close(gaps[index]) { return TooClose { piece: index, time: gaps[index].time } }
+    if gaps[index].is_too_close(piece) { return TooClose { piece: index, time: gaps[index].time } }
   }
 
   none
@@ -341,7 +331,7 @@ pub fn find_too_close(phases: [Phase], deck: Deck, scenery: [Piece]) -> TooClose
     best = nearest(phases, deck, piece.line(), enough)
     proof nearest_decides(best, enough, phases, deck, piece)
     gap = Gap { reading: gap_reading(best.metres), time: best.time(phases) }
-    if piece.is_too_close(gap) { return TooClose { piece: index, time: gap.time } }
+    if gap.is_too_close(piece) { return TooClose { piece: index, time: gap.time } }
   }
 
   none
@@ -362,5 +352,5 @@ pub fn comes_past_leeway(phases: [Phase], deck: Deck, piece: Piece) -> Bool {
 // Checks a single moment of the move.
 pub fn is_clear_at(move: Move, time: Ticks, piece: Piece) -> Bool {
   metres = metres_at(move.phase_from(time), time, move.deck, piece.line())
-  not piece.is_too_close(Gap { reading: gap_reading(metres), time })
+  not Gap { reading: gap_reading(metres), time }.is_too_close(piece)
 }

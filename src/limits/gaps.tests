@@ -1,6 +1,7 @@
 import motion/move { Move }
 import motion/samples { Sketch, cue_of, move_of, standing_at }
 import profiles/cue { Cue }
+import ./limits { Spot }
 
 const deck = Deck { length: 2.0, width: 1.0 }
 
@@ -34,10 +35,10 @@ test "a gap that equals the clearance is clear, however many turns the revolve s
   move = run_along(each(90_000, -270_000, 999_990_000 - 180_000))
   for far in [9000, 1_000_000_000] {
     at_clearance = wall(800, -far, 800, far)
-    expect not at_clearance.is_too_close(gap_to(move, at_clearance))
+    expect not gap_to(move, at_clearance).is_too_close(at_clearance)
 
     inside = wall(799, -far, 799, far)
-    expect inside.is_too_close(gap_to(move, inside))
+    expect gap_to(move, inside).is_too_close(inside)
   }
 }
 

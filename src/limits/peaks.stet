@@ -10,33 +10,11 @@ part proofs/peaks
 import motion/floor { Vector }
 import motion/move { Corner, Deck, Move, Phase, Pose }
 import profiles/cue { Ticks, seconds }
-import profiles/profile { max_thousandths }
-import ./gaps { Piece }
+import ./limits { Limits, Reading, as_reading, reading }
 
 // By Markov's inequality, these samples miss a true peak by at most 40 / 1000², or 0.004%.
 pub const intervals_per_phase = 1000
 pub type Intervals = Int where 1 <= it <= intervals_per_phase
-
-// In thousandths of m/s and m/s².
-pub type Limit = Int where 1 <= it <= max_thousandths
-
-// In percent.
-pub type StretchLimit = Int where 100 <= it <= 1000
-
-pub data Limits {
-  speed: Limit,
-  acceleration: Limit,
-  stretch: StretchLimit? = none,
-  scenery: List<Piece> = [],
-}
-
-// Whole billionths of m/s or m/s². Without that rounding, the noise of floating point would fail a
-// move that's exactly at its limit, and would choose among moments that tie.
-pub type Reading = F64 where it >= 0.0
-
-pub fn reading(vector: Vector) -> Reading { (vector.length() * 1e9).round() }
-
-pub fn as_reading(limit: Limit) -> F64 { F64(limit * 1_000_000) }
 
 // The earliest of the samples with the greatest reading.
 pub data Peak { reading: Reading, phase: Phase, time: Ticks, corner: Corner, position: Vector }

@@ -9,9 +9,9 @@ import ./gaps {
   Gap, comes_past_leeway, find_too_close, first_too_close, is_always_clear, is_always_nearly_clear,
   is_shown_clear, is_shown_nearly_clear, measure_gaps,
 }
+import ./limits { Limits }
 import ./peaks {
-  Limits, Peaks, Verdict, check_phases, check_roughly, find_peaks, intervals_per_phase,
-  samples_are_within,
+  Peaks, Verdict, check_phases, check_roughly, find_peaks, intervals_per_phase, samples_are_within,
 }
 
 pub data Stretches { revolve: Stretch = unstretched, wagon: Stretch = unstretched }
@@ -33,10 +33,10 @@ pub fn peaks_of(move: Move) -> Peaks { find_peaks(move.phases(), move.deck, inte
 pub fn gaps_of(move: Move, limits: Limits) -> List<Gap> {
   claim result.size == limits.scenery.size
   claim if is_clear(move, limits) {
-    every i, piece in limits.scenery { not piece.is_too_close(result[i]) }
+    every i, piece in limits.scenery { not result[i].is_too_close(piece) }
   }
 
-  claim if every i, piece in limits.scenery { not piece.is_too_close(result[i]) } {
+  claim if every i, piece in limits.scenery { not result[i].is_too_close(piece) } {
     was_cleared(move, limits)
   }
 
@@ -145,7 +145,7 @@ pub type Plan {
   claim @peaks.are_within(@limits)
   claim is_within(@planned, @limits) and was_cleared(@planned, @limits)
   claim @gaps.size == @limits.scenery.size
-    and every i, piece in @limits.scenery { not piece.is_too_close(@gaps[i]) }
+    and every i, piece in @limits.scenery { not @gaps[i].is_too_close(piece) }
   // Nor do the printed speeds break a limit. Without a stretch, they're exactly the planned ones.
   claim identical(@printed.exact, @planned)
   claim if @planned.is_stretched() { is_rounded_within(@printed, @limits) }

@@ -1,7 +1,8 @@
 import motion/move { Deck }
 import motion/samples { Sketch, cue_of, move_of, standing_at }
-import ./gaps { Piece, Spot, TooClose }
-import ./peaks { Limit, Peak }
+import ./gaps { TooClose }
+import ./limits { Limit, Piece, Spot }
+import ./peaks { Peak }
 
 test "a plan is made only if its stretches bring the move within both limits" {
   wagon = cue_of(500, 0, [(1000, 1000), (1000, 0)])

@@ -7,7 +7,8 @@ pub module
 import motion/move { Drive, Move }
 import profiles/cue { Stretch, Ticks, unstretched }
 import ./gaps { TooClose, is_clear_at }
-import ./peaks { Limits, Peak, Peaks, as_reading, is_within_at }
+import ./limits { Limits, as_reading }
+import ./peaks { Peak, Peaks, is_within_at }
 import ./plan { OverLimit, Plan, Stretches, is_clear, is_within, stretch_move }
 
 // Stretches have three significant figures: 100%, 101% … 999%, 1000%, 1010% and so on.

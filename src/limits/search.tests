@@ -1,7 +1,7 @@
 import motion/move { Corner, Deck }
 import motion/samples { Sketch, cue_of, move_of, standing_at }
-import ./gaps { Piece, Spot }
-import ./peaks { Limit, find_peaks }
+import ./limits { Limit, Piece, Spot }
+import ./peaks { find_peaks }
 import ./plan { gaps_of, peaks_of }
 
 const deck = Deck { length: 2.0, width: 1.0 }
@@ -229,7 +229,7 @@ fn among(take scenery: List<Piece>, stretch: Int) -> Limits {
 
 fn is_clear_when(move: Move, stretches: Stretches, limits: Limits) -> Bool {
   gaps = gaps_of(stretch_move(move, stretches), limits)
-  every index, piece in limits.scenery { not piece.is_too_close(gaps[index]) }
+  every index, piece in limits.scenery { not gaps[index].is_too_close(piece) }
 }
 
 test "a move that's slow enough is stretched to clear a post, though more stretch would hit it" {

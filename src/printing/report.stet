@@ -2,8 +2,9 @@
 pub module
 
 import unicode
-import limits/gaps { Gap, Piece, first_too_close }
-import limits/peaks { Limit, Limits, Peak, Peaks, as_reading }
+import limits/gaps { Gap, first_too_close }
+import limits/limits { Limit, Limits, Piece, as_reading }
+import limits/peaks { Peak, Peaks }
 import limits/plan { Plan, gaps_of, peaks_of }
 import motion/move { Drive, Move }
 import profiles/cue { units, unstretched }
@@ -31,7 +32,7 @@ fn Finding.cells(self) -> List<Text> {
 fn indented(lines: Str) -> Text { lines.lines().map(line => "  {line}\n").join("") }
 
 fn gap_line(piece: Piece, gap: Gap) -> Text {
-  warning = if piece.is_too_close(gap) { " TOO CLOSE." } else { "" }
+  warning = if gap.is_too_close(piece) { " TOO CLOSE." } else { "" }
   "  Gap to {piece.name}: {figures.gap(gap.reading)} m at {figures.rough_ms(gap.time)} ms.{warning}\n"
 }
 

@@ -2,7 +2,7 @@
 // with the planner, and measures the corners' motion in two ways: by differences of their
 // positions, and by the textbook formulas, which are exact enough to see a billionth.
 import random
-import limits/gaps { Spot }
+import limits/limits { Spot }
 import limits/plan { Stretches, stretch_move }
 import limits/search { least_stretch }
 import motion/move { Deck }

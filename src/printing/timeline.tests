@@ -1,4 +1,4 @@
-import limits/peaks { Limits }
+import limits/limits { Limits }
 import limits/plan { Stretches }
 import motion/move { Deck, Move }
 import motion/samples { Sketch, cue_of, move_of }
