@@ -235,36 +235,27 @@ fn gap_reading(metres: F64) -> Reading { (metres * 1e9).round() }
 
 pub fn Gap.is_too_close(self, piece: Piece) -> Bool { @reading < as_reading(piece.clearance) }
 
-// At no moment is the gap under the clearance, to nine decimals.
-pub spec fn is_always_clear(phases: [Phase], deck: Deck, piece: Piece) -> Bool {
+// How many metres inside a piece's clearance a move may come.
+pub type Leeway = F64 where 0.0 <= it < 0.001
+
+// The claims speak of clearance in two ways. This is the fact itself, and a check never refuses a
+// move that has it: at every moment, the gap is at least the clearance to nine decimals, or is
+// within the leeway.
+pub spec fn is_clear_of(phases: [Phase], deck: Deck, piece: Piece, leeway: Leeway) -> Bool {
   opaque
   every approach: Approach {
     if is_approach_of(approach, phases, deck, piece.line()) {
       (approach.metres * 1e9).round() >= F64(piece.clearance * 1_000_000)
+        or leeway > 0.0 and approach.metres >= F64(piece.clearance) / 1000.0 - leeway
     }
   }
 }
 
-// Every moment is in a span whose bound is no more than about 0.001 mm inside the clearance.
-pub spec fn is_shown_clear(phases: [Phase], deck: Deck, piece: Piece) -> Bool {
+// And this is what a check has shown of a move that it accepts: every moment is in a span whose
+// bound is inside the clearance by no more than the leeway, or by about 0.001 mm if there's none.
+pub spec fn is_shown_clear_of(phases: [Phase], deck: Deck, piece: Piece, leeway: Leeway) -> Bool {
   opaque
-  is_searched(phases, deck, piece.line(), F64(piece.clearance) / 1000.0 - 1e-6)
-}
-
-// At no moment is the gap more than 0.999 mm inside the clearance.
-pub spec fn is_always_nearly_clear(phases: [Phase], deck: Deck, piece: Piece) -> Bool {
-  opaque
-  every approach: Approach {
-    if is_approach_of(approach, phases, deck, piece.line()) {
-      approach.metres >= F64(piece.clearance) / 1000.0 - 0.000999
-    }
-  }
-}
-
-// Every moment is in a span whose bound is less than 1 mm inside the clearance.
-pub spec fn is_shown_nearly_clear(phases: [Phase], deck: Deck, piece: Piece) -> Bool {
-  opaque
-  is_searched(phases, deck, piece.line(), F64(piece.clearance) / 1000.0 - 0.000999)
+  is_searched(phases, deck, piece.line(), F64(piece.clearance) / 1000.0 - max(leeway, 1e-6))
 }
 
 pub fn measure_gap(phases: [Phase], deck: Deck, piece: Piece) -> Gap {
@@ -277,12 +268,12 @@ pub fn measure_gap(phases: [Phase], deck: Deck, piece: Piece) -> Gap {
       and is_searched(phases, deck, piece.line(), approach.metres)
   }
 
-  claim if is_always_clear(phases, deck, piece) { not result.is_too_close(piece) }
-  claim if not result.is_too_close(piece) { is_shown_clear(phases, deck, piece) }
+  claim if is_clear_of(phases, deck, piece, leeway: 0.0) { not result.is_too_close(piece) }
+  claim if not result.is_too_close(piece) { is_shown_clear_of(phases, deck, piece, leeway: 0.0) }
 
   line = piece.line()
   best = nearest(phases, deck, line, enough: F64.infinity())
-  proof nearest_decides(best, F64.infinity(), phases, deck, piece)
+  proof nearest_decides(best, F64.infinity(), phases, deck, piece, leeway: 0.0)
   first = first_as_near(phases, deck, line, best)
   time = end_of_closing(phases[first.phase], first.time(phases), deck, line)
   Gap { reading: gap_reading(best.metres), time }
@@ -293,11 +284,11 @@ pub fn measure_gaps(phases: [Phase], deck: Deck, scenery: [Piece]) -> List<Gap> 
   require phases.size > 0
   claim result.size == scenery.size
   claim every i, piece in scenery {
-    if is_always_clear(phases, deck, piece) { not result[i].is_too_close(piece) }
+    if is_clear_of(phases, deck, piece, leeway: 0.0) { not result[i].is_too_close(piece) }
   }
 
   claim every i, piece in scenery {
-    if not result[i].is_too_close(piece) { is_shown_clear(phases, deck, piece) }
+    if not result[i].is_too_close(piece) { is_shown_clear_of(phases, deck, piece, leeway: 0.0) }
   }
 
   scenery.map(piece => measure_gap(phases, deck, piece))
@@ -319,34 +310,30 @@ pub fn first_too_close(gaps: [Gap], scenery: [Piece]) -> TooClose? {
 }
 
 // This is quicker than measuring, since it doesn't ask how far outside its clearance a piece is.
-pub fn find_too_close(phases: [Phase], deck: Deck, scenery: [Piece]) -> TooClose? {
+pub fn find_too_close(
+  phases: [Phase],
+  deck: Deck,
+  scenery: [Piece],
+  leeway: Leeway = 0.0,
+) -> TooClose? {
   require phases.size > 0
-  claim if every piece in scenery { is_always_clear(phases, deck, piece) } { result is none }
+  claim if every piece in scenery { is_clear_of(phases, deck, piece, leeway) } { result is none }
   claim if result is none {
-    every piece in scenery { is_shown_clear(phases, deck, piece) }
+    every piece in scenery { is_shown_clear_of(phases, deck, piece, leeway) }
   }
 
   for index, piece in scenery {
-    enough = F64(piece.clearance) / 1000.0
+    enough = F64(piece.clearance) / 1000.0 - leeway
     best = nearest(phases, deck, piece.line(), enough)
-    proof nearest_decides(best, enough, phases, deck, piece)
+    proof nearest_decides(best, enough, phases, deck, piece, leeway)
     gap = Gap { reading: gap_reading(best.metres), time: best.time(phases) }
-    if gap.is_too_close(piece) { return TooClose { piece: index, time: gap.time } }
+    is_excused = leeway > 0.0 and best.metres >= enough
+    if gap.is_too_close(piece) and not is_excused {
+      return TooClose { piece: index, time: gap.time }
+    }
   }
 
   none
-}
-
-// The rules let a plan come 1 mm inside the clearance. This many metres leave room for `precision`.
-const leeway = 0.000999
-
-pub fn comes_past_leeway(phases: [Phase], deck: Deck, piece: Piece) -> Bool {
-  require phases.size > 0
-  claim if is_always_nearly_clear(phases, deck, piece) { not result }
-  claim if not result { is_shown_nearly_clear(phases, deck, piece) }
-
-  enough = F64(piece.clearance) / 1000.0 - leeway
-  nearest(phases, deck, piece.line(), enough).metres < enough
 }
 
 // Checks a single moment of the move.

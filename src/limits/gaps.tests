@@ -42,14 +42,19 @@ test "a gap that equals the clearance is clear, however many turns the revolve s
   }
 }
 
-test "the leeway is just under 1 mm" {
-  move = run_along(0)
-  expect not comes_past_leeway(move.phases(), deck, post(3300, 0))
-  expect comes_past_leeway(move.phases(), deck, post(3299, 0))
-  expect comes_past_leeway(move.phases(), deck, Piece { ..post(3000, 0), clearance: 1 })
+fn is_too_close_with(leeway: Leeway, piece: Piece) -> Bool {
+  find_too_close(run_along(0).phases(), deck, [piece], leeway) is not none
+}
+
+test "a leeway excuses a piece that's inside the clearance by less than that, and no other" {
+  leeway = 0.000999
+  expect not is_too_close_with(leeway, post(3300, 0))
+  expect is_too_close_with(leeway, post(3299, 0))
+  expect is_too_close_with(leeway, Piece { ..post(3000, 0), clearance: 1 })
 
   // This post is 0.9 mm inside the clearance of the front left corner.
-  expect not comes_past_leeway(move.phases(), deck, post(3299, 508))
+  expect not is_too_close_with(leeway, post(3299, 508))
+  expect is_too_close_with(0.0, post(3299, 508))
 }
 
 test "a piece that lies under the wagon, or right across it, has no gap" {

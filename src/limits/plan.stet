@@ -6,8 +6,7 @@ import motion/rounded_move { RoundedMove }
 import profiles/cue { Cue, Stretch, stretching_keeps_positions, unstretched }
 import profiles/rounded { Figures, fewest_figures, is_on_its_marks, most_figures }
 import ./gaps {
-  Gap, comes_past_leeway, find_too_close, first_too_close, is_always_clear, is_always_nearly_clear,
-  is_shown_clear, is_shown_nearly_clear, measure_gaps,
+  Gap, Leeway, find_too_close, first_too_close, is_clear_of, is_shown_clear_of, measure_gaps,
 }
 import ./limits { Limits }
 import ./peaks {
@@ -37,7 +36,7 @@ pub fn gaps_of(move: Move, limits: Limits) -> List<Gap> {
   }
 
   claim if every i, piece in limits.scenery { not result[i].is_too_close(piece) } {
-    was_cleared(move, limits)
+    is_shown_clear(move, limits)
   }
 
   measure_gaps(move.phases(), move.deck, limits.scenery)
@@ -81,43 +80,17 @@ pub spec fn is_within(move: Move, limits: Limits) -> Bool {
   samples_are_within(move.phases(), move.deck, limits)
 }
 
-spec fn is_rounded_within(move: RoundedMove, limits: Limits) -> Bool {
-  samples_are_within(move.phases(), move.exact.deck, limits)
-}
-
 // No piece is too close, at any moment of the move.
 pub spec fn is_clear(move: Move, limits: Limits) -> Bool {
   opaque
-  every piece in limits.scenery { is_always_clear(move.phases(), move.deck, piece) }
-}
-
-spec fn is_rounded_clear(move: RoundedMove, limits: Limits) -> Bool {
-  opaque
-  every piece in limits.scenery { is_always_clear(move.phases(), move.exact.deck, piece) }
-}
-
-spec fn is_rounded_nearly_clear(move: RoundedMove, limits: Limits) -> Bool {
-  opaque
-  every piece in limits.scenery {
-    is_always_nearly_clear(move.phases(), move.exact.deck, piece)
-  }
+  every piece in limits.scenery { is_clear_of(move.phases(), move.deck, piece, leeway: 0.0) }
 }
 
 // The search for each piece's gap has left out no moment, and has found none that's too close.
-spec fn was_cleared(move: Move, limits: Limits) -> Bool {
-  opaque
-  every piece in limits.scenery { is_shown_clear(move.phases(), move.deck, piece) }
-}
-
-// The same, except that twelve figures may come up to 1 mm inside the clearance.
-spec fn was_rounded_cleared(move: RoundedMove, limits: Limits) -> Bool {
+spec fn is_shown_clear(move: Move, limits: Limits) -> Bool {
   opaque
   every piece in limits.scenery {
-    if move.figures < 12 {
-      is_shown_clear(move.phases(), move.exact.deck, piece)
-    } else {
-      is_shown_nearly_clear(move.phases(), move.exact.deck, piece)
-    }
+    is_shown_clear_of(move.phases(), move.deck, piece, leeway: 0.0)
   }
 }
 
@@ -143,13 +116,12 @@ pub type Plan {
   claim if @entered.is_as_entered() { @planned.wagon.start() >= @entered.wagon.start() }
   claim if @entered.is_as_entered() and @entered.wagon_follows { keeps_angle(@planned, @entered) }
   claim @peaks.are_within(@limits)
-  claim is_within(@planned, @limits) and was_cleared(@planned, @limits)
+  claim is_within(@planned, @limits) and is_shown_clear(@planned, @limits)
   claim @gaps.size == @limits.scenery.size
     and every i, piece in @limits.scenery { not @gaps[i].is_too_close(piece) }
   // Nor do the printed speeds break a limit. Without a stretch, they're exactly the planned ones.
   claim identical(@printed.exact, @planned)
-  claim if @planned.is_stretched() { is_rounded_within(@printed, @limits) }
-  claim if @planned.is_stretched() { was_rounded_cleared(@printed, @limits) }
+  claim if @planned.is_stretched() { is_shown_safe(@printed, @limits) }
   // Nor do they leave either drive anywhere else.
   claim is_on_its_marks(@printed.revolve) and is_on_its_marks(@printed.wagon)
 
@@ -162,17 +134,34 @@ pub data OverLimit { peaks: Peaks }
 // The exact move may be within the limits, but no timeline that could be printed for it would do.
 pub data NoRounding {}
 
-// The printed speeds keep to the positions, the limits and the clearance. Twelve figures may come
-// just inside the clearance, since there are no more to add.
+// Twelve figures, and no fewer, may come just under 1 mm inside the clearance.
+spec fn allowed_leeway(figures: Figures) -> Leeway {
+  if figures < 12 { 0.0 } else { 0.000999 }
+}
+
+// The printed speeds keep to the positions, the limits and the clearance. The checks never refuse
+// such a rounding.
 spec fn rounds_well(rounded: RoundedMove, limits: Limits) -> Bool {
   opaque
   is_on_its_marks(rounded.revolve)
     and is_on_its_marks(rounded.wagon)
-    and is_rounded_within(rounded, limits)
-    and if rounded.figures < 12 {
-      is_rounded_clear(rounded, limits)
-    } else {
-      is_rounded_nearly_clear(rounded, limits)
+    and samples_are_within(rounded.phases(), rounded.exact.deck, limits)
+    and every piece in limits.scenery {
+      is_clear_of(rounded.phases(), rounded.exact.deck, piece, allowed_leeway(rounded.figures))
+    }
+}
+
+// What the checks have shown of the limits and the clearance, for a rounding that they accept.
+spec fn is_shown_safe(rounded: RoundedMove, limits: Limits) -> Bool {
+  opaque
+  samples_are_within(rounded.phases(), rounded.exact.deck, limits)
+    and every piece in limits.scenery {
+      is_shown_clear_of(
+        rounded.phases(),
+        rounded.exact.deck,
+        piece,
+        allowed_leeway(rounded.figures),
+      )
     }
 }
 
@@ -192,16 +181,9 @@ fn first_promising(planned: Move, limits: Limits) -> Figures {
 }
 
 // Where the exact speeds only just clear a piece, any rounding of them may graze its clearance. So
-// twelve figures, which are tried last, may use the leeway.
-fn keeps_clear(rounded: RoundedMove, limits: Limits) -> Bool {
-  claim if rounded.figures < 12 and is_rounded_clear(rounded, limits) { result }
-  claim if rounded.figures == 12 and is_rounded_nearly_clear(rounded, limits) { result }
-  claim if result { was_rounded_cleared(rounded, limits) }
-
-  if limits.scenery.is_empty() { return true }
-  (phases, deck) = (rounded.phases(), rounded.exact.deck)
-  if rounded.figures < most_figures { return find_too_close(phases, deck, limits.scenery) is none }
-  not limits.scenery.any(piece => comes_past_leeway(phases, deck, piece))
+// the last figures that are tried may come 1 mm inside it, less room for the error in a gap.
+fn leeway_for(figures: Figures) -> Leeway {
+  if figures == most_figures { 0.000999 } else { 0.0 }
 }
 
 // Rounding a speed either way can take a corner over a limit, the wagon inside a clearance or a
@@ -210,8 +192,7 @@ fn keeps_clear(rounded: RoundedMove, limits: Limits) -> Bool {
 fn round_within(planned: Move, limits: Limits, least: Figures) -> RoundedMove {
   claim if not planned.is_stretched() { succeeds }
   claim if succeeds { identical(result.exact, planned) }
-  claim if succeeds and planned.is_stretched() { is_rounded_within(result, limits) }
-  claim if succeeds and planned.is_stretched() { was_rounded_cleared(result, limits) }
+  claim if succeeds and planned.is_stretched() { is_shown_safe(result, limits) }
   claim if succeeds {
     is_on_its_marks(result.revolve) and is_on_its_marks(result.wagon)
   }
@@ -228,8 +209,12 @@ fn round_within(planned: Move, limits: Limits, least: Figures) -> RoundedMove {
   for figures in least..=most_figures {
     rounded = RoundedMove(planned, figures)
     if rounded.drifts() { continue }
-    if not keeps_clear(rounded, limits) { continue }
-    if check_phases(rounded.phases(), planned.deck, limits).is_within { return rounded }
+    phases = rounded.phases()
+    if find_too_close(phases, planned.deck, limits.scenery, leeway_for(figures)) is not none {
+      continue
+    }
+
+    if check_phases(phases, planned.deck, limits).is_within { return rounded }
   }
 
   fail NoRounding {}

@@ -127,6 +127,10 @@ test "scenery that the exact speeds only just clear never costs a pair its plan"
   }
 }
 
+test "only twelve figures have a leeway, which is just under 1 mm" {
+  expect leeway_for(each(5..12)) == 0.0 and leeway_for(12) == 0.000999
+}
+
 test "twelve figures may graze the clearance, but not if they break a limit too" {
   // At 140%, the 1 ms ramp is exactly 25 m/s2. Eight figures keep to that, and twelve don't.
   revolve = cue_of(0, 0, [(1000, 15_000), (479_000, 15_000), (1000, 0)])

@@ -75,13 +75,20 @@ proof fn nearer_is_settled(
   }
 }
 
-proof fn clear_reading_is_far(metres: Metres, enough: Metres, clearance: Limit) {
-  require enough >= F64(clearance) / 1000.0
+proof fn clear_reading_is_far(metres: Metres, clearance: Limit) {
   claim if (metres * 1e9).round() >= F64(clearance * 1_000_000) {
-    F64(clearance) / 1000.0 - 1e-6 - 1e-8 <= min(metres, enough) - 1e-8
+    F64(clearance) / 1000.0 - 1e-6 <= metres
   }
 
-  prove metres <= 2e6 or F64(clearance) / 1000.0 - 1e-6 - 1e-8 <= metres - 1e-8
+  prove metres <= 2e6 or F64(clearance) / 1000.0 - 1e-6 <= metres
+}
+
+proof fn subtracting_keeps_order(a: F64, b: F64, less: F64, more: F64) {
+  require -1.0 <= a <= 1e6 and 0.0 <= less <= more <= 1.0
+  claim if a <= b { a - more <= b - less }
+
+  prove if a <= b <= 2e6 { a - more <= b - less }
+  prove if b > 2e6 { a - more <= b - less }
 }
 
 // What `nearest` claims is enough to say whether a piece is too close.
@@ -91,17 +98,21 @@ proof fn nearest_decides(
   phases: [Phase],
   deck: Deck,
   piece: Piece,
+  leeway: Leeway,
 ) {
+  spec passes = (best.metres * 1e9).round() >= F64(piece.clearance * 1_000_000)
+    or leeway > 0.0 and best.metres >= F64(piece.clearance) / 1000.0 - leeway
+
   require is_approach_of(best, phases, deck, piece.line())
   require is_searched(phases, deck, piece.line(), min(best.metres, enough))
-  require enough >= F64(piece.clearance) / 1000.0
-  claim if is_always_clear(phases, deck, piece) {
-    (best.metres * 1e9).round() >= F64(piece.clearance * 1_000_000)
-  }
+  require enough >= F64(piece.clearance) / 1000.0 - leeway
 
-  claim if (best.metres * 1e9).round() >= F64(piece.clearance * 1_000_000) {
-    is_shown_clear(phases, deck, piece)
-  }
+  claim if is_clear_of(phases, deck, piece, leeway) { passes }
+  claim if passes { is_shown_clear_of(phases, deck, piece, leeway) }
 
-  clear_reading_is_far(best.metres, enough, piece.clearance)
+  clearance = F64(piece.clearance) / 1000.0
+  clear_reading_is_far(best.metres, piece.clearance)
+  subtracting_keeps_order(clearance, clearance, leeway, max(leeway, 1e-6))
+  subtracting_keeps_order(clearance, clearance, 1e-6, max(leeway, 1e-6))
+  subtracting_keeps_order(clearance - max(leeway, 1e-6), min(best.metres, enough), 1e-8, 1e-8)
 }
