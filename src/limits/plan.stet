@@ -4,14 +4,13 @@ pub module
 import motion/move { Move }
 import motion/rounded_move { RoundedMove }
 import profiles/cue { Cue, Stretch, stretching_keeps_positions, unstretched }
-import profiles/rounded { Figures, fewest_figures, is_on_its_marks, most_figures }
-import ./gaps {
-  Gap, Leeway, find_too_close, first_too_close, is_clear_of, is_shown_clear_of, measure_gaps,
-}
+import profiles/rounded { Figures, is_on_its_marks }
+import ./gaps { Gap, find_too_close, first_too_close, is_clear_of, is_shown_clear_of, measure_gaps }
 import ./limits { Limits }
 import ./peaks {
   Peaks, Verdict, check_phases, check_roughly, find_peaks, intervals_per_phase, samples_are_within,
 }
+import ./rounding { NoRounding, is_shown_safe, may_round_well, round_within, rounds_well }
 
 pub data Stretches { revolve: Stretch = unstretched, wagon: Stretch = unstretched }
 
@@ -131,95 +130,6 @@ pub spec fn Plan.stretches(self) -> Stretches {
 
 pub data OverLimit { peaks: Peaks }
 
-// The exact move may be within the limits, but no timeline that could be printed for it would do.
-pub data NoRounding {}
-
-// Twelve figures, and no fewer, may come just under 1 mm inside the clearance.
-spec fn allowed_leeway(figures: Figures) -> Leeway {
-  if figures < 12 { 0.0 } else { 0.000999 }
-}
-
-// The printed speeds keep to the positions, the limits and the clearance. The checks never refuse
-// such a rounding.
-spec fn rounds_well(rounded: RoundedMove, limits: Limits) -> Bool {
-  opaque
-  is_on_its_marks(rounded.revolve)
-    and is_on_its_marks(rounded.wagon)
-    and samples_are_within(rounded.phases(), rounded.exact.deck, limits)
-    and every piece in limits.scenery {
-      is_clear_of(rounded.phases(), rounded.exact.deck, piece, allowed_leeway(rounded.figures))
-    }
-}
-
-// What the checks have shown of the limits and the clearance, for a rounding that they accept.
-spec fn is_shown_safe(rounded: RoundedMove, limits: Limits) -> Bool {
-  opaque
-  samples_are_within(rounded.phases(), rounded.exact.deck, limits)
-    and every piece in limits.scenery {
-      is_shown_clear_of(
-        rounded.phases(),
-        rounded.exact.deck,
-        piece,
-        allowed_leeway(rounded.figures),
-      )
-    }
-}
-
-// Returns the fewest figures that aren't quickly seen to round badly.
-fn first_promising(planned: Move, limits: Limits) -> Figures {
-  claim every enough: Figures {
-    if rounds_well(RoundedMove(planned, enough), limits) { succeeds and result <= enough }
-  }
-
-  for figures in fewest_figures..=most_figures {
-    rounded = RoundedMove(planned, figures)
-    if rounded.drifts() { continue }
-    if check_roughly(rounded.phases(), planned.deck, limits).is_within { return figures }
-  }
-
-  fail NoRounding {}
-}
-
-// Where the exact speeds only just clear a piece, any rounding of them may graze its clearance. So
-// the last figures that are tried may come 1 mm inside it, less room for the error in a gap.
-fn leeway_for(figures: Figures) -> Leeway {
-  if figures == most_figures { 0.000999 } else { 0.0 }
-}
-
-// Rounding a speed either way can take a corner over a limit, the wagon inside a clearance or a
-// drive off its marks, so the rounded move is checked too. Its speeds get the fewest figures, from
-// `least` up, that avoid all three.
-fn round_within(planned: Move, limits: Limits, least: Figures) -> RoundedMove {
-  claim if not planned.is_stretched() { succeeds }
-  claim if succeeds { identical(result.exact, planned) }
-  claim if succeeds and planned.is_stretched() { is_shown_safe(result, limits) }
-  claim if succeeds {
-    is_on_its_marks(result.revolve) and is_on_its_marks(result.wagon)
-  }
-
-  claim every enough: Figures {
-    if least <= enough and rounds_well(RoundedMove(planned, enough), limits) {
-      succeeds and result.figures <= enough
-    }
-  }
-
-  // The entered speeds are printed exactly.
-  if not planned.is_stretched() { return RoundedMove(planned, fewest_figures) }
-
-  for figures in least..=most_figures {
-    rounded = RoundedMove(planned, figures)
-    if rounded.drifts() { continue }
-    phases = rounded.phases()
-    if find_too_close(phases, planned.deck, limits.scenery, leeway_for(figures)) is not none {
-      continue
-    }
-
-    if check_phases(phases, planned.deck, limits).is_within { return rounded }
-  }
-
-  fail NoRounding {}
-}
-
 // A search may call this for thousands of pairs in a row that fail, so the quick checks come first.
 pub fn Plan.new(entered: Move, stretches: Stretches, limits: Limits) -> Plan {
   claim if stretches == Stretches {}
@@ -254,7 +164,7 @@ pub fn Plan.new(entered: Move, stretches: Stretches, limits: Limits) -> Plan {
   phases = planned.phases()
   rough = check_roughly(phases, planned.deck, limits)
   if not rough.is_within { fail OverLimit { peaks: rough.peaks } }
-  least = if planned.is_stretched() { first_promising(planned, limits) } else { fewest_figures }
+  if planned.is_stretched() and not may_round_well(planned, limits) { fail NoRounding {} }
   if planned.is_stretched()
       and find_too_close(phases, planned.deck, limits.scenery) is some(close) {
     fail close
@@ -264,5 +174,5 @@ pub fn Plan.new(entered: Move, stretches: Stretches, limits: Limits) -> Plan {
   if not passed { fail OverLimit { peaks } }
   gaps = gaps_of(planned, limits)
   if first_too_close(gaps, limits.scenery) is some(close) { fail close }
-  Plan { entered, planned, printed: round_within(planned, limits, least), limits, peaks, gaps }
+  Plan { entered, planned, printed: round_within(planned, limits), limits, peaks, gaps }
 }

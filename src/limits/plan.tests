@@ -1,5 +1,6 @@
 import motion/move { Deck }
 import motion/samples { Sketch, cue_of, move_of, standing_at }
+import profiles/rounded { fewest_figures, most_figures }
 import ./gaps { TooClose }
 import ./limits { Limit, Piece, Spot }
 import ./peaks { Peak }
@@ -125,10 +126,6 @@ test "scenery that the exact speeds only just clear never costs a pair its plan"
       return
     }
   }
-}
-
-test "only twelve figures have a leeway, which is just under 1 mm" {
-  expect leeway_for(each(5..12)) == 0.0 and leeway_for(12) == 0.000999
 }
 
 test "twelve figures may graze the clearance, but not if they break a limit too" {
