@@ -130,7 +130,26 @@ pub spec fn Plan.stretches(self) -> Stretches {
 
 pub data OverLimit { peaks: Peaks }
 
-// A search may call this for thousands of pairs in a row that fail, so the quick checks come first.
+// A search may try thousands of pairs in a row that fail, and this refuses most of them cheaply. No
+// plan's safety rests on it, so all that it claims is not to refuse a good one.
+fn refuse_quickly(planned: Move, limits: Limits) {
+  claim if not planned.is_stretched() and is_within(planned, limits) { succeeds }
+  claim every enough: Figures {
+    if RoundedMove(planned, enough) returns rounded {
+      if fails NoRounding(_) { not rounds_well(rounded, limits) }
+    }
+  }
+
+  phases = planned.phases()
+  rough = check_roughly(phases, planned.deck, limits)
+  if not rough.is_within { fail OverLimit { peaks: rough.peaks } }
+
+  // The entered move has no rounding to check, and is tried only once, so there's no time to save.
+  if not planned.is_stretched() { return }
+  if not may_round_well(planned, limits) { fail NoRounding {} }
+  if find_too_close(phases, planned.deck, limits.scenery) is some(close) { fail close }
+}
+
 pub fn Plan.new(entered: Move, stretches: Stretches, limits: Limits) -> Plan {
   claim if stretches == Stretches {}
       and is_within(stretch_move(entered, stretches), limits)
@@ -161,18 +180,23 @@ pub fn Plan.new(entered: Move, stretches: Stretches, limits: Limits) -> Plan {
   planned = stretch_move(entered, stretches)
   proof following_keeps_angle(entered, stretches)
   prove identical(planned, stretch_move(entered, stretches))
-  phases = planned.phases()
-  rough = check_roughly(phases, planned.deck, limits)
-  if not rough.is_within { fail OverLimit { peaks: rough.peaks } }
-  if planned.is_stretched() and not may_round_well(planned, limits) { fail NoRounding {} }
-  if planned.is_stretched()
-      and find_too_close(phases, planned.deck, limits.scenery) is some(close) {
-    fail close
+
+  // The claims above name the move another way, and their proofs are slow without this step.
+  prove every enough: Figures {
+    if RoundedMove(stretch_move(entered, stretches), enough) returns rounded {
+      identical(rounded, RoundedMove(planned, enough))
+    }
   }
 
-  Verdict { peaks, is_within: passed } = check_phases(phases, planned.deck, limits)
+  refuse_quickly(planned, limits)
+
+  // These three checks make a plan safe: of its peaks, its gaps and its rounded speeds.
+  Verdict { peaks, is_within: passed } = check_phases(planned.phases(), planned.deck, limits)
   if not passed { fail OverLimit { peaks } }
+
   gaps = gaps_of(planned, limits)
   if first_too_close(gaps, limits.scenery) is some(close) { fail close }
-  Plan { entered, planned, printed: round_within(planned, limits), limits, peaks, gaps }
+
+  printed = round_within(planned, limits)
+  Plan { entered, planned, printed, limits, peaks, gaps }
 }
