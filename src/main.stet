@@ -53,7 +53,7 @@ fn run(options: Options) -> Exit {
     }
   }
 
-  // No cue starts earlier than the sheet's, and a following wagon sets off at the sheet's angle.
+  // No cue starts earlier than the sheet's, and a following wagon's starts at the sheet's angle.
   claim before report.of_plan(plan) {
     plan.planned.revolve.start() >= plan.entered.revolve.start()
       and plan.planned.wagon.start() >= plan.entered.wagon.start()

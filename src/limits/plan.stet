@@ -17,8 +17,8 @@ pub data Stretches { revolve: Stretch = unstretched, wagon: Stretch = unstretche
 pub fn stretch_move(move: Move, stretches: Stretches) -> Move {
   var wagon = move.wagon.stretched(stretches.wagon)
 
-  // A wagon that sets off first keeps its start, since stretching its offset would make it earlier.
-  offset_ms = move.wagon.start_ms - move.revolve.start_ms
+  // A cue that starts first keeps its start, since stretching its offset would make it earlier.
+  offset_ms = move.wagon.entered_start_ms - move.revolve.entered_start_ms
   if move.wagon_follows and offset_ms > 0 {
     wagon = wagon.delayed(offset_ms * (stretches.revolve - unstretched))
   }
@@ -47,9 +47,9 @@ spec fn keeps_place(planned: Cue, entered: Cue) -> Bool {
     and planned.profile == entered.profile
 }
 
-// The wagon follows the revolve, and sets off after it.
+// The wagon follows the revolve, and its cue starts after the revolve's.
 spec fn is_called_later(move: Move) -> Bool {
-  move.wagon_follows and move.revolve.start_ms < move.wagon.start_ms
+  move.wagon_follows and move.revolve.entered_start_ms < move.wagon.entered_start_ms
 }
 
 // The revolve is at exactly the same angle in both moves when the wagon's cue starts.
@@ -64,11 +64,11 @@ proof fn following_keeps_angle(entered: Move, stretches: Stretches) {
     keeps_angle(stretch_move(entered, stretches), entered)
   }
 
-  if entered.wagon.start_ms >= entered.revolve.start_ms {
+  if entered.wagon.entered_start_ms >= entered.revolve.entered_start_ms {
     stretching_keeps_positions(
       entered.revolve,
       stretches.revolve,
-      entered.wagon.start_ms - entered.revolve.start_ms,
+      entered.wagon.entered_start_ms - entered.revolve.entered_start_ms,
     )
   }
 }
@@ -111,7 +111,7 @@ pub type Plan {
     (@planned.wagon.start() - @planned.revolve.start()) * 100
       == (@entered.wagon.start() - @entered.revolve.start()) * @planned.revolve.stretch
   }
-  // No cue starts early, and a following wagon sets off with the revolve at the angle it was to.
+  // No cue starts early, and a following wagon's starts with the revolve at the entered angle.
   claim if @entered.is_as_entered() { @planned.wagon.start() >= @entered.wagon.start() }
   claim if @entered.is_as_entered() and @entered.wagon_follows { keeps_angle(@planned, @entered) }
   claim @peaks.are_within(@limits)
@@ -131,7 +131,7 @@ pub spec fn Plan.stretches(self) -> Stretches {
 pub data OverLimit { peaks: Peaks }
 
 // A search may try thousands of pairs in a row that fail, and this refuses most of them cheaply. No
-// plan's safety rests on it, so all that it claims is not to refuse a good one.
+// plan's safety rests on it, so it claims nothing of a pair that it lets through.
 fn refuse_quickly(planned: Move, limits: Limits) {
   claim if not planned.is_stretched() and is_within(planned, limits) { succeeds }
   claim every enough: Figures {

@@ -45,7 +45,7 @@ test "a following wagon's offset is stretched by the revolve's percentage, and n
   expect wagon_start(1000, 16_000, Stretches { revolve: 113, wagon }, follows: false) == 1_600_000
 }
 
-test "a following wagon that sets off before the revolve, or with it, keeps its start" {
+test "a following wagon keeps its start if its cue starts before the revolve's, or with it" {
   wagon_ms = each(0, 900, 999, 1000)
   expect wagon_start(1000, wagon_ms, Stretches { revolve: 135, wagon: each(100, 111) })
     == wagon_ms * 100

@@ -174,7 +174,7 @@ test "no better pair of stretches is within the limits" (
 
 type Tight = Int where 100 <= it <= 140
 
-test "nor is one under a stretch limit, and there's no plan only if none is" (
+test "under a stretch limit, no better pair is within the limits, and no plan means that none is" (
   revolve: Sketch,
   wagon: Sketch,
   speed_share: Share,
@@ -185,7 +185,7 @@ test "nor is one under a stretch limit, and there's no plan only if none is" (
   expect_least(move, Limits { ..limits_at(move, speed_share, 120), stretch }, Drive.all)
 }
 
-test "nor is one when the cues are equally long, so that many pairs tie" (
+test "no better pair is within the limits when the cues are equally long, so that many pairs tie" (
   revolve: Sketch,
   wagon: Sketch,
   speed_share: Share,
@@ -287,7 +287,7 @@ test "with a following wagon, no better pair does with the start that it gives" 
   expect_least(move, limits_at(move, speed_share, acceleration_share), stretchable)
 }
 
-test "nor is one clear of the scenery" (
+test "with a following wagon among scenery, no better pair is clear" (
   revolve: Sketch,
   wagon: Sketch,
   speed_share: Share,

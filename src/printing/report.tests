@@ -279,7 +279,7 @@ test "running the printed timeline keeps a clearance that some stretch only just
     <= known.revolve.length() + known.wagon.length()
 }
 
-test "in the printed timeline, a following wagon sets off at the entered angle, and never early" (
+test "in the printed timeline, a following wagon's cue starts at the entered angle, and not early" (
   revolve_sketch: Sketch,
   wagon_sketch: Sketch,
   stretches: Stretches,

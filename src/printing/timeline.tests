@@ -39,7 +39,7 @@ test "an operator who keys in the printed times and speeds ends where the entere
 ) {
   move = move_of(revolve, wagon)
   entered = move.cue(drive)
-  var clock = F64(entered.start_ms), position = F64(entered.origin) / 1000.0
+  var clock = F64(entered.entered_start_ms), position = F64(entered.origin) / 1000.0
   var speed = 0.0, distance = 0.0, has_stopped = false
   for line in timeline(Plan(move, stretches, generous)).lines() {
     words = line.words().list()

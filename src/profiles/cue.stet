@@ -50,11 +50,11 @@ fn Step.is_wait(self) -> Bool { @from_speed.entered == 0 and @to_speed.entered =
 
 // A cue runs from rest to rest. The profile is shared, since a search makes millions of these.
 pub type Cue {
-  pub readonly start_ms: Ms,  // as entered
+  pub readonly entered_start_ms: Ms,
   pub readonly origin: Thousandths,
   pub readonly profile: Frozen<Profile>,
   pub readonly stretch: Stretch,
-  start_time: StartTime,  // with any delay
+  planned_start: StartTime,  // the entered start and any delay, in ticks
 }
   claim @profile.segments.size > 0 and @profile.final_speed() == 0
 
@@ -66,17 +66,17 @@ pub fn Cue.new(start_ms: Ms, origin: Thousandths, take profile: Profile) -> Cue 
   if profile.segments.is_empty() { fail Unfinished.no_steps }
   if profile.final_speed() != 0 { fail Unfinished.still_moving }
   Cue {
-    start_ms,
+    entered_start_ms: start_ms,
     origin,
     profile: Frozen.of(profile),
     stretch: unstretched,
-    start_time: start_ms * ticks_per_ms,
+    planned_start: start_ms * ticks_per_ms,
   }
 }
 
-pub fn Cue.start(self) -> Ticks { @start_time }
+pub fn Cue.start(self) -> Ticks { @planned_start }
 
-pub spec fn Cue.is_delayed(self) -> Bool { @start() != @start_ms * ticks_per_ms }
+pub spec fn Cue.is_delayed(self) -> Bool { @start() != @entered_start_ms * ticks_per_ms }
 
 pub fn Cue.length(self) -> Ticks { @profile.length * @stretch }
 
@@ -108,10 +108,10 @@ pub fn Cue.stretched(self, stretch: Stretch) -> Cue {
 
 // Returns this cue, starting so long after it was entered to.
 pub fn Cue.delayed(self, delay: Delay) -> Cue {
-  claim result.start() == @start_ms * ticks_per_ms + delay
+  claim result.start() == @entered_start_ms * ticks_per_ms + delay
   claim result.length() == @length() and result.end_position() == @end_position()
 
-  Cue { ..self, start_time: @start_ms * ticks_per_ms + delay }
+  Cue { ..self, planned_start: @entered_start_ms * ticks_per_ms + delay }
 }
 
 pub fn Cue.step_count(self) -> Size { @profile.segments.size }
@@ -265,6 +265,14 @@ pub fn Cue.state_at(self, time: Ticks) -> DriveState {
 pub fn Cue.exact_units_at(self, time: Ticks) -> F64 {
   index = @find(time) else return @state_at(time).position
   step = @step(index)
+
+  // As in `Segment.travel`, the travel so far is the first speed plus the present one, times the
+  // entered time that has gone by, which is elapsed / stretch. The present speed is
+  // from + (to - from) * elapsed / duration, so the position is
+  //
+  //   from_position + (2 * from + (to - from) * elapsed / duration) * elapsed / stretch
+  //
+  // That's put over one denominator, so that nothing is rounded until the last line.
   (duration, elapsed) = (step.end - step.start, time - step.start)
   (from, to) = (i128(step.from_speed.entered), i128(step.to_speed.entered))
   speeds = Integer.from_i128(2 * from * duration + (to - from) * elapsed)
