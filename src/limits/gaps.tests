@@ -1,15 +1,7 @@
 import motion/move { Move }
-import motion/samples { Sketch, cue_of, move_of, standing_at }
+import motion/samples { Sketch, cue_of, deck, move_of, standing_at }
 import profiles/cue { Cue }
-import ./limits { Spot }
-
-const deck = Deck { length: 2.0, width: 1.0 }
-
-fn wall(x0: Int, y0: Int, x1: Int, y1: Int) -> Piece {
-  Piece { name: "wall", from: Spot { x: x0, y: y0 }, to: Spot { x: x1, y: y1 }, clearance: 300 }
-}
-
-fn post(x: Int, y: Int) -> Piece { wall(x, y, x, y) }
+import ./sample_limits { post, wall }
 
 fn gap_to(move: Move, piece: Piece) -> Gap { measure_gap(move.phases(), move.deck, piece) }
 
@@ -50,7 +42,7 @@ test "a leeway excuses a piece that's inside the clearance by less than that, an
   leeway = 0.000999
   expect not is_too_close_with(leeway, post(3300, 0))
   expect is_too_close_with(leeway, post(3299, 0))
-  expect is_too_close_with(leeway, Piece { ..post(3000, 0), clearance: 1 })
+  expect is_too_close_with(leeway, post(3000, 0, clearance: 1))
 
   // This post is 0.9 mm inside the clearance of the front left corner.
   expect not is_too_close_with(leeway, post(3299, 508))

@@ -1,8 +1,5 @@
-import motion/samples { Sketch, cue_of, move_of, standing_at }
-
-const deck = Deck { length: 2.0, width: 1.0 }
-
-fn peaks_of(move: Move) -> Peaks { find_peaks(move.phases(), move.deck, intervals_per_phase) }
+import motion/samples { Sketch, cue_of, deck, move_of, standing_at }
+import ./plan { peaks_of }
 
 test "a move that's exactly at its limits is within them, at any angle" {
   wagon = cue_of(0, -3000, [(3000, 600), (4000, 600), (3000, 0)])

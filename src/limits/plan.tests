@@ -1,13 +1,12 @@
-import motion/move { Deck }
-import motion/samples { Sketch, cue_of, move_of, standing_at }
+import motion/samples { Sketch, cue_of, deck, huge_deck, move_of, standing_at }
 import profiles/rounded { fewest_figures, most_figures }
 import ./gaps { TooClose }
-import ./limits { Limit, Piece, Spot }
-import ./peaks { Peak }
+import ./limits { Piece, Spot }
+import ./sample_limits { limit_above, post, wall }
 
 test "a plan is made only if its stretches bring the move within both limits" {
   wagon = cue_of(500, 0, [(1000, 1000), (1000, 0)])
-  move = Move { revolve: standing_at(0), wagon, deck: Deck { length: 2.0, width: 1.0 } }
+  move = Move { revolve: standing_at(0), wagon, deck }
   limits =
     each(Limits { speed: 500, acceleration: 9000 }, Limits { speed: 9000, acceleration: 250 })
   expect Plan.new(move, Stretches { wagon: 199 }, limits) fails OverLimit { .. }
@@ -18,7 +17,7 @@ test "a plan is made only if its stretches bring the move within both limits" {
 test "a plan isn't made if twelve figures would leave a drive off its mark" {
   // A third of this speed is out by a thirtieth of a millionth, for three million seconds.
   wagon = cue_of(0, 0, [(1000, 100_000_000), (999_000_000, 100_000_000), (1000, 0)])
-  move = Move { revolve: standing_at(0), wagon, deck: Deck { length: 2.0, width: 1.0 } }
+  move = Move { revolve: standing_at(0), wagon, deck }
   limits = Limits { speed: 100_000_000, acceleration: 100_000_000 }
   expect Plan.new(move, Stretches { wagon: 300 }, limits) fails NoRounding {}
   expect Plan.new(move, Stretches { wagon: 400 }, limits) returns _
@@ -29,7 +28,7 @@ fn wagon_start(revolve_ms: Int, wagon_ms: Int, stretches: Stretches, follows: Bo
   move = Move {
     revolve: cue_of(revolve_ms, 0, [(1000, 1000), (1000, 0)]),
     wagon: cue_of(wagon_ms, 0, [(1000, 1000), (1000, 0)]),
-    deck: Deck { length: 2.0, width: 1.0 },
+    deck,
     wagon_follows: follows,
   }
 
@@ -54,12 +53,11 @@ test "a following wagon keeps its start if its cue starts before the revolve's, 
 // The front of this wagon runs from 1 m to 3 m, towards a post.
 fn plan_towards(x: Int, stretch: Int) -> Plan {
   wagon = cue_of(0, 0, [(1000, 2000), (1000, 0)])
-  move = Move { revolve: standing_at(0), wagon, deck: Deck { length: 2.0, width: 1.0 } }
-  post = Piece { name: "post", from: Spot { x, y: 0 }, to: Spot { x, y: 0 }, clearance: 300 }
+  move = Move { revolve: standing_at(0), wagon, deck }
   Plan(
     move,
     Stretches { wagon: stretch },
-    Limits { speed: 9000, acceleration: 9000, scenery: [post] },
+    Limits { speed: 9000, acceleration: 9000, scenery: [post(x, 0)] },
   )
 }
 
@@ -74,40 +72,39 @@ test "a speed gets more figures if rounding it would carry the wagon inside the 
   expect plan_towards(3300, 300).printed.wagon.speeds[1].digits == 6_666_666_667
 }
 
-type Slower = Int where 101 <= it <= 300
+type LongerStretch = Int where 101 <= it <= 300
 type Quarters = Int where 1 <= it <= 400
 type Seconds = Int where 1 <= it <= 140
 type Clearance = Int where 1 <= it <= 500
 
-// Returns the wall between these two spots, once they're turned about the centre.
-fn turned_wall(from: Spot, to: Spot, quarters: Int, clearance: Limit) -> Piece {
-  var wall = Piece { name: "wall", from, to, clearance }
+// Returns the piece once it's turned about the centre.
+fn turned(take piece: Piece, quarters: Int) -> Piece {
   for _ in 0..quarters % 4 {
-    wall.from = Spot { x: -wall.from.y, y: wall.from.x }
-    wall.to = Spot { x: -wall.to.y, y: wall.to.x }
+    piece.from = Spot { x: -piece.from.y, y: piece.from.x }
+    piece.to = Spot { x: -piece.to.y, y: piece.to.x }
   }
 
-  wall
+  piece
 }
 
 test "scenery that the exact speeds only just clear never costs a pair its plan" (
   quarters: Quarters,
   run_seconds: Seconds,
   clearance: Clearance,
-  revolve_stretch: Slower,
-  wagon_stretch: Slower,
+  revolve_stretch: LongerStretch,
+  wagon_stretch: LongerStretch,
 ) {
   set_time_limit(120s)
 
   // The revolve turns and stops. The wagon then runs out between two walls, and parks at a third.
   revolve = cue_of(0, 0, [(1000, 15_000), (quarters * 6000 - 1000, 15_000), (1000, 0)])
   wagon = cue_of(revolve.end() / 100, 2000, [(1000, 600), (run_seconds * 1000, 600), (1000, 0)])
-  move = Move { revolve, wagon, deck: Deck { length: 2.0, width: 1.0 }, wagon_follows: true }
+  move = Move { revolve, wagon, deck, wagon_follows: true }
   (side, end) = (500 + clearance, 3600 + run_seconds * 600 + clearance)
   scenery: List<Piece> = [
-    turned_wall(Spot { x: 4000, y: side }, Spot { x: end, y: side }, quarters, clearance),
-    turned_wall(Spot { x: 4000, y: -side }, Spot { x: end, y: -side }, quarters, clearance),
-    turned_wall(Spot { x: end, y: -side }, Spot { x: end, y: side }, quarters, clearance),
+    turned(wall(4000, side, end, side, clearance), quarters),
+    turned(wall(4000, -side, end, -side, clearance), quarters),
+    turned(wall(end, -side, end, side, clearance), quarters),
   ]
 
   stretches = Stretches { revolve: revolve_stretch, wagon: wagon_stretch }
@@ -132,39 +129,31 @@ test "twelve figures may graze the clearance, but not if they break a limit too"
   // At 140%, the 1 ms ramp is exactly 25 m/s2. Eight figures keep to that, and twelve don't.
   revolve = cue_of(0, 0, [(1000, 15_000), (479_000, 15_000), (1000, 0)])
   wagon = cue_of(481_000, 2000, [(1000, 1399), (1, 1448), (9000, 0)])
-  move = Move { revolve, wagon, deck: Deck { length: 2.0, width: 1.0 }, wagon_follows: true }
+  move = Move { revolve, wagon, deck, wagon_follows: true }
   stretches = Stretches { revolve: 146, wagon: 140 }
   limits = Limits { speed: 9000, acceleration: 25_000 }
   expect Plan(move, stretches, limits).printed.figures == 8
 
-  portal = [-800, 800].map(y => turned_wall(Spot { x: 4000, y }, Spot { x: 12_000, y }, 0, 300))
+  portal = [-800, 800].map(y => wall(4000, y, 12_000, y))
   expect Plan.new(move, stretches, Limits { ..limits, scenery: portal }) fails NoRounding {}
   gentler = Limits { ..limits, acceleration: 25_001, scenery: portal }
   expect Plan(move, stretches, gentler).printed.figures == 12
-}
-
-fn limit_just_above(peak: Peak) -> Limit {
-  ((peak.reading / 1e6).to_int() else panic("it's small")) + 1
 }
 
 // The search is only proved to be least among the pairs that give a plan, so none may be refused.
 test "stretches that only just meet the limits give a plan, with the fewest figures that do" (
   revolve: Sketch,
   wagon: Sketch,
-  revolve_stretch: Slower,
-  wagon_stretch: Slower,
+  revolve_stretch: LongerStretch,
+  wagon_stretch: LongerStretch,
 ) {
   set_time_limit(120s)
 
-  // On so large a deck, a limit's last decimal is finer than a speed's fifth figure.
-  move = Move { ..move_of(revolve, wagon), deck: Deck { length: 24_000.0, width: 18_000.0 } }
+  move = Move { ..move_of(revolve, wagon), deck: huge_deck }
   stretches = Stretches { revolve: revolve_stretch, wagon: wagon_stretch }
   planned = stretch_move(move, stretches)
   peaks = peaks_of(planned)
-  limits = Limits {
-    speed: limit_just_above(peaks.speed),
-    acceleration: limit_just_above(peaks.acceleration),
-  }
+  limits = Limits { speed: limit_above(peaks.speed), acceleration: limit_above(peaks.acceleration) }
 
   printed = Plan(move, stretches, limits).printed
   for figures in fewest_figures..=most_figures {

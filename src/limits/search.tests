@@ -1,10 +1,9 @@
 import motion/move { Corner, Deck }
-import motion/samples { Sketch, cue_of, move_of, standing_at }
-import ./limits { Limit, Piece, Spot }
+import motion/samples { Sketch, cue_of, deck, move_of, standing_at }
+import ./limits { Piece }
 import ./peaks { find_peaks }
 import ./plan { gaps_of, peaks_of }
-
-const deck = Deck { length: 2.0, width: 1.0 }
+import ./sample_limits { limit_above, post }
 
 fn stretches_for(move: Move, limits: Limits, stretchable: [Drive] = Drive.all) -> (Int, Int)? {
   planned = (try least_stretch(move, limits, stretchable)).planned
@@ -148,13 +147,9 @@ fn expect_least(move: Move, limits: Limits, stretchable: [Drive]) {
 fn limits_at(move: Move, speed_share: Int, acceleration_share: Int) -> Limits {
   peaks = peaks_of(move)
   Limits {
-    speed: share_of(peaks.speed, speed_share),
-    acceleration: share_of(peaks.acceleration, acceleration_share),
+    speed: limit_above(peaks.speed, speed_share),
+    acceleration: limit_above(peaks.acceleration, acceleration_share),
   }
-}
-
-fn share_of(peak: Peak, percent: Int) -> Limit {
-  ((peak.reading / 1e8 * F64(percent)).to_int() else panic("it's small")) + 1
 }
 
 // The pairs to try grow with the square of the stretch, so two cues get milder limits than one.
@@ -216,10 +211,6 @@ test "both cues get the least stretch for limits far below their peaks" {
   limits = Limits { speed: 550, acceleration: 20 }
   expect stretches_for(move, limits) == (2270, 134)
   expect_least(move, limits, Drive.all)
-}
-
-fn post(x: Int, y: Int, clearance: Limit) -> Piece {
-  Piece { name: "post", from: Spot { x, y }, to: Spot { x, y }, clearance }
 }
 
 // Limits in which only the scenery matters.

@@ -1,6 +1,4 @@
-import ./samples { Sketch, cue_of, move_of, standing_at }
-
-const deck = Deck { length: 2.0, width: 1.0 }
+import ./samples { Sketch, cue_of, deck, move_of, standing_at }
 
 fn is_near(a: Vector, b: Vector) -> Bool { (a - b).length() < 1e-9 }
 

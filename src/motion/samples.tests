@@ -5,6 +5,11 @@ import profiles/cue { Cue }
 import profiles/profile { Profile }
 import ./move { Deck, Move }
 
+pub const deck: Deck = Deck { length: 2.0, width: 1.0 }
+
+// On so large a deck, a limit's last decimal is finer than a speed's fifth figure.
+pub const huge_deck: Deck = Deck { length: 24_000.0, width: 18_000.0 }
+
 // Each ramp is its milliseconds, and the speed that it reaches in thousandths.
 pub fn cue_of(start_ms: Int, origin: Int, ramps: [(Int, Int)]) -> Cue {
   var profile = Profile.new()

@@ -1,6 +1,6 @@
 import profiles/cue { seconds }
 import ./move { Corner, Move }
-import ./samples { Sketch, cue_of, move_of, standing_at }
+import ./samples { Sketch, cue_of, deck, move_of, standing_at }
 
 test "the wagon's corners are where the speed check has them" (revolve: Sketch, wagon: Sketch) {
   move = move_of(revolve, wagon)
@@ -37,12 +37,12 @@ test "the wagon never comes nearer than the bound, which closes in as the time s
 ) {
   set_time_limit(120s)
   phase = Phase { start: 0, end: 400_000, revolve: revolve.state(1.0), wagon: wagon.state(0.05) }
-  deck = Deck { length: F64(length), width: 0.6 }
+  narrow = Deck { length: F64(length), width: 0.6 }
   for line in [to, from].map(end => Line { from: from.vector(), to: end.vector() }) {
     for span in [4.0, 1.0, 0.25, 0.001] {
       for part in 0..4 {
         places =
-          List.filled_by(41, i => place_after(phase, deck, span * (F64(part) + F64(i) / 40.0)))
+          List.filled_by(41, i => place_after(phase, narrow, span * (F64(part) + F64(i) / 40.0)))
         gaps = places.map(place => place.wagon.distance_to(line))
         if gaps[0] == 0.0 { continue }
 
@@ -62,7 +62,6 @@ fn second_bound(move: Move, line: Line) -> F64 {
 }
 
 test "on a still revolve the bound is exact, unless the wagon turns back" {
-  deck = Deck { length: 2.0, width: 1.0 }
   wall = Line { from: Vector { x: 3.0, y: -1.0 }, to: Vector { x: 3.0, y: 1.0 } }
   stopping = Move { revolve: standing_at(0), wagon: cue_of(0, 0, [(1000, 1000), (2000, 0)]), deck }
   expect second_bound(stopping, wall) == 0.5

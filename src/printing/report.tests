@@ -4,9 +4,10 @@
 import random
 import limits/limits { Spot }
 import limits/plan { Stretches, stretch_move }
+import limits/sample_limits { generous, post, tightest_limit }
 import limits/search { least_stretch }
 import motion/move { Deck }
-import motion/samples { Sketch, cue_of, move_of, standing_at }
+import motion/samples { Sketch, cue_of, huge_deck, move_of, standing_at }
 import profiles/cue { Cue }
 
 data Ramp { start: F64, seconds: F64, speed: F64 }
@@ -171,25 +172,20 @@ test "ten turns at the printed speeds end where the entered ones did" {
   expect run.position(run.stop).is_near(3600.0, 0.0005)
 }
 
-type Slower = Int where 100 <= it <= 130
-
-fn limit_just_above(peak: Peak) -> Limit {
-  max((peak.reading / 1e6).ceil().to_int() else panic("it's small"), 1)
-}
+type SlightStretch = Int where 100 <= it <= 130
 
 test "the printed timeline keeps to limits that the exact plan only just meets" (
   revolve: Sketch,
   wagon: Sketch,
-  revolve_stretch: Slower,
-  wagon_stretch: Slower,
+  revolve_stretch: SlightStretch,
+  wagon_stretch: SlightStretch,
 ) {
   set_time_limit(120s)
 
-  // On so large a deck, a limit's last decimal is finer than a speed's fifth figure.
-  move = Move { ..move_of(revolve, wagon), deck: Deck { length: 24_000.0, width: 18_000.0 } }
+  move = Move { ..move_of(revolve, wagon), deck: huge_deck }
   peaks = peaks_of(stretch_move(move, Stretches { revolve: revolve_stretch, wagon: wagon_stretch }))
-  speed = limit_just_above(peaks.speed)
-  _ = safe_report(move, Limits { speed, acceleration: limit_just_above(peaks.acceleration) })
+  speed = tightest_limit(peaks.speed)
+  _ = safe_report(move, Limits { speed, acceleration: tightest_limit(peaks.acceleration) })
 }
 
 // Returns what's said of a dash that peaks at 1 m/s and 0.5 m/s2, with single spaces.
@@ -216,19 +212,15 @@ test "a peak that's barely over its limit isn't printed as 100%" {
   expect findings(999, 500).contains("speed (m/s) 1.000 0.999 101%")
 }
 
-fn post(name: Str, x: Int, y: Int, clearance: Limit) -> Piece {
-  Piece { name, from: Spot { x, y }, to: Spot { x, y }, clearance }
-}
-
 test "each piece gets a line, and one that's too close puts the move over the limits" {
   // The front comes to rest at 3 m, after 4050 ms.
   wagon = cue_of(50, 0, [(2000, 1000), (2000, 0)])
   move = Move { revolve: standing_at(0), wagon, deck: square }
-  limits = Limits { speed: 1000, acceleration: 500, scenery: [post("b", 3305, 0, 305)] }
+  limits = Limits { speed: 1000, acceleration: 500, scenery: [post(3305, 0, 305, name: "b")] }
   expect as_entered(move, limits).starts_with("As entered: within the limits")
 
   report =
-    as_entered(move, Limits { ..limits, scenery: limits.scenery + [post("a", 0, 1304, 305)] })
+    as_entered(move, Limits { ..limits, scenery: limits.scenery + [post(0, 1304, 305, name: "a")] })
   expect report.starts_with("As entered: OVER THE LIMITS")
   expect report.lines().last_items(3) == [
     "  Worst: speed at 2050 ms, at the front left corner.",
@@ -258,14 +250,14 @@ type OnStage = Int where -60 <= it <= 60
 test "running the printed timeline keeps a clearance that some stretch only just meets" (
   revolve: Sketch,
   wagon: Sketch,
-  revolve_stretch: Slower,
-  wagon_stretch: Slower,
+  revolve_stretch: SlightStretch,
+  wagon_stretch: SlightStretch,
   x: OnStage,
   y: OnStage,
 ) {
   set_time_limit(120s)
   move = move_of(revolve, wagon)
-  mast = post("mast", x * 100, y * 100, 1)
+  mast = post(x * 100, y * 100, 1, name: "mast")
   loose = Limits { speed: 900_000, acceleration: 900_000, stretch: 130, scenery: [mast] }
   known = stretch_move(move, Stretches { revolve: revolve_stretch, wagon: wagon_stretch })
 
@@ -285,7 +277,6 @@ test "in the printed timeline, a following wagon's cue starts at the entered ang
   stretches: Stretches,
 ) {
   move = Move { ..move_of(revolve_sketch, wagon_sketch), wagon_follows: true }
-  generous = Limits { speed: 1_000_000, acceleration: 1_000_000 }
   (entered, _) = read_timeline(Plan(move, Stretches {}, generous))
   called_at = F64(wagon_sketch.start * 100) / 1000.0
   (revolve, wagon) = read_timeline(Plan(move, stretches, generous))
@@ -314,13 +305,12 @@ fn printed_angle(degrees: F64) -> Text {
 test "the proposal ends with every set-off after a wait that's at another angle, and no other" (
   revolve_sketch: Sketch,
   seed: u64,
-  revolve_stretch: Slower,
-  other_stretch: Slower?,
+  revolve_stretch: SlightStretch,
+  other_stretch: SlightStretch?,
 ) {
   wagon_follows = each(true, false)
   move = Move { ..move_of(revolve_sketch, revolve_sketch), wagon: shuttle(seed), wagon_follows }
   stretches = Stretches { revolve: revolve_stretch, wagon: other_stretch else revolve_stretch }
-  generous = Limits { speed: 1_000_000, acceleration: 1_000_000 }
   plan = Plan(move, stretches, generous)
   (revolve, entered) = read_timeline(Plan(move, Stretches {}, generous))
   (_, planned) = read_timeline(plan)
@@ -360,7 +350,6 @@ test "an angle that ends in exactly half a thousandth is printed as in the timel
   angle = figures.three_places(units(split.step(2).from_position))
 
   move = Move { revolve: whole, wagon, deck: square, wagon_follows: true }
-  generous = Limits { speed: 1_000_000, acceleration: 1_000_000 }
   for stretch in 101..=130 {
     expect changed_set_offs(Plan(move, Stretches { revolve: stretch, wagon: stretch }, generous))
       == ""

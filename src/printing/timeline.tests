@@ -1,15 +1,13 @@
-import limits/limits { Limits }
 import limits/plan { Stretches }
-import motion/move { Deck, Move }
-import motion/samples { Sketch, cue_of, move_of }
-
-const generous = Limits { speed: 1_000_000, acceleration: 1_000_000 }
+import limits/sample_limits { generous }
+import motion/move { Move }
+import motion/samples { Sketch, cue_of, deck, move_of }
 
 test "the two cues' steps are merged by time" {
   move = Move {
     revolve: cue_of(0, 90_000, [(500, 0), (1001, -10_000), (1000, 0)]),
     wagon: cue_of(515, -1000, [(1000, 500), (1000, 500), (1000, 0)]),
-    deck: Deck { length: 2.0, width: 1.0 },
+    deck,
   }
 
   expect timeline(Plan(move, Stretches { revolve: 103 }, generous)) == """
