@@ -1,69 +1,15 @@
-// A plain model of the stage, which runs a printed plan as the operators would. It shares no code
-// with the planner, and measures the corners' motion in two ways: by differences of their
-// positions, and by the textbook formulas, which are exact enough to see a billionth.
+// Most of these tests run the printed plan on the model in stage.tests.
 import random
-import limits/limits { Spot }
 import limits/plan { Stretches, stretch_move }
 import limits/sample_limits { generous, post, tightest_limit }
 import limits/search { least_stretch }
 import motion/move { Deck }
 import motion/samples { Sketch, cue_of, huge_deck, move_of, standing_at }
 import profiles/cue { Cue }
+import ./stage { Stage }
 
-data Ramp { start: F64, seconds: F64, speed: F64 }
-data Run { origin: F64, ramps: List<Ramp>, stop: F64 = 0.0 }
-
-fn number(word: Str) -> F64 { word.to_float() else panic("{word} isn't a number") }
-
-fn read_run(printed: Str, name: Str) -> Run {
-  var run = Run { origin: 0.0, ramps: [] }
-  for line in printed.lines() {
-    (at, speed, ms, from) = match line.words().list() {
-      [at, cue, _, _, speed, _, ms, from, _, _] if cue == name => (at, number(speed), ms, from)
-      [at, cue, "wait", ms, from, _, _] if cue == name => (at, 0.0, ms, from)
-      [at, cue, "stopped"] if cue == name => {
-        run.stop = number(at) / 1000.0
-        continue
-      }
-      else => continue
-    }
-
-    if run.ramps.is_empty() { run.origin = number(from) }
-    run.ramps.push(Ramp { start: number(at) / 1000.0, seconds: number(ms) / 1000.0, speed })
-  }
-
-  run
-}
-
-fn Run.position(self, time: F64) -> F64 {
-  var position = @origin, speed = 0.0
-  for ramp in @ramps {
-    spent = (time - ramp.start).clamp(0.0, ramp.seconds)
-    position += speed * spent + (ramp.speed - speed) * spent * spent / ramp.seconds / 2.0
-    speed = ramp.speed
-  }
-
-  position
-}
-
-// Returns the speed and acceleration at `time`, in the step that's running at `during`.
-fn Run.rates(self, time: F64, during: F64) -> (F64, F64) {
-  index = @ramps.find_last_where(ramp => ramp.start <= during < @stop) else return (0.0, 0.0)
-  ramp = @ramps[index]
-  before = if index == 0 { 0.0 } else { @ramps[index - 1].speed }
-  acceleration = (ramp.speed - before) / ramp.seconds
-  (before + acceleration * (time - ramp.start), acceleration)
-}
-
-fn read_timeline(plan: Plan) -> (Run, Run) {
-  (_, some(printed)) = of_plan(plan).cut_text("Timeline") else panic("no timeline")
-  (read_run(printed, "revolve"), read_run(printed, "wagon"))
-}
-
-fn on_floor(revolve: Run, wagon: Run, along: F64, across: F64, time: F64) -> (F64, F64) {
-  angle = revolve.position(time).to_radians()
-  out = wagon.position(time) + along
-  (out * angle.cos() - across * angle.sin(), out * angle.sin() + across * angle.cos())
+fn stage_of(plan: Plan) -> Stage {
+  Stage(of_plan(plan), plan.entered.deck.length, plan.entered.deck.width)
 }
 
 type StageLimit = Int where 500 <= it <= 2000
@@ -77,58 +23,19 @@ test "running the printed timeline throws no corner past the limits" (
   set_time_limit(120s)
   move = move_of(revolve_sketch, wagon_sketch)
   plan = least_stretch(move, Limits { speed, acceleration }, Drive.all) else panic("no plan")
-  (revolve, wagon) = read_timeline(plan)
 
   // These moments fall between the planner's samples, which may miss a peak by 0.004%.
   slack = 1.00004
-  step = max(revolve.stop, wagon.stop) / 2000.0
-  for tick in 0..=2000 {
-    time = F64(tick) * step
-    for (along, across) in [(1.2, 0.9), (1.2, -0.9), (-1.2, 0.9), (-1.2, -0.9)] {
-      (x0, y0) = on_floor(revolve, wagon, along, across, time - step)
-      (x1, y1) = on_floor(revolve, wagon, along, across, time)
-      (x2, y2) = on_floor(revolve, wagon, along, across, time + step)
-      expect (x2 - x1).hypot(y2 - y1) / step <= F64(speed) / 1000.0 * slack
-      expect (x2 - 2.0 * x1 + x0).hypot(y2 - 2.0 * y1 + y0) / (step * step)
-        <= F64(acceleration) / 1000.0 * slack
-    }
+  for (corner_speed, corner_acceleration) in stage_of(plan).rates_by_differences() {
+    expect corner_speed <= F64(speed) / 1000.0 * slack
+    expect corner_acceleration <= F64(acceleration) / 1000.0 * slack
   }
-}
-
-// Returns the greatest speed and acceleration of any corner, at 1,001 moments from each line of the
-// timeline to the next.
-fn printed_peaks(plan: Plan, deck: Deck) -> (F64, F64) {
-  (revolve, wagon) = read_timeline(plan)
-  var cuts = (revolve.ramps + wagon.ramps).map(ramp => ramp.start) + [revolve.stop, wagon.stop]
-  cuts.sort_by(cut => cut)
-  cuts.dedup()
-
-  var fastest = 0.0, harshest = 0.0
-  for piece in 1..cuts.size {
-    (from, to) = (cuts[piece - 1], cuts[piece])
-    for moment in 0..=1000 {
-      time = from + (to - from) * F64(moment) / 1000.0
-      (turn, turn_change) = revolve.rates(time, during: from)
-      (omega, alpha) = (turn.to_radians(), turn_change.to_radians())
-      (speed, acceleration) = wagon.rates(time, during: from)
-      middle = wagon.position(time)
-      for (along, across) in [(0.5, 0.5), (0.5, -0.5), (-0.5, 0.5), (-0.5, -0.5)] {
-        (x, y) = (middle + along * deck.length, across * deck.width)
-        outward = acceleration - alpha * y - omega * omega * x
-        sideways = alpha * x + 2.0 * omega * speed - omega * omega * y
-        fastest = max(fastest, (speed - omega * y).hypot(omega * x))
-        harshest = max(harshest, outward.hypot(sideways))
-      }
-    }
-  }
-
-  (fastest, harshest)
 }
 
 // Plans the move, and returns the report if its timeline keeps to the limits, to nine decimals.
 fn safe_report(move: Move, limits: Limits) -> Text {
   plan = least_stretch(move, limits, Drive.all) else panic("no plan")
-  (fastest, harshest) = printed_peaks(plan, move.deck)
+  (fastest, harshest) = stage_of(plan).peaks_by_formulas()
   expect fastest <= F64(limits.speed) / 1000.0 + 1e-9
   expect harshest <= F64(limits.acceleration) / 1000.0 + 1e-9
   of_plan(plan)
@@ -168,7 +75,7 @@ test "ten turns at the printed speeds end where the entered ones did" {
     least_stretch(move, Limits { speed: 1000, acceleration: 500 }, Drive.all) else panic("no plan")
   expect plan.planned.revolve.stretch == 144
 
-  (run, _) = read_timeline(plan)
+  run = stage_of(plan).revolve
   expect run.position(run.stop).is_near(3600.0, 0.0005)
 }
 
@@ -229,22 +136,6 @@ test "each piece gets a line, and one that's too close puts the move over the li
   ]
 }
 
-// Returns how near the wagon comes to a post, at 4,001 moments of the printed timeline.
-fn printed_gap(plan: Plan, post: Spot) -> F64 {
-  (revolve, wagon) = read_timeline(plan)
-  (x, y) = (F64(post.x) / 1000.0, F64(post.y) / 1000.0)
-  var least = F64.infinity()
-  for moment in 0..=4000 {
-    time = max(revolve.stop, wagon.stop) * F64(moment) / 4000.0
-    angle = revolve.position(time).to_radians()
-    ahead = (x * angle.cos() + y * angle.sin() - wagon.position(time)).abs() - 1.2
-    beside = (y * angle.cos() - x * angle.sin()).abs() - 0.9
-    least = min(least, max(ahead, 0.0).hypot(max(beside, 0.0)))
-  }
-
-  least
-}
-
 type OnStage = Int where -60 <= it <= 60
 
 test "running the printed timeline keeps a clearance that some stretch only just meets" (
@@ -266,7 +157,7 @@ test "running the printed timeline keeps a clearance that some stretch only just
     Limit.of(((gaps_of(known, loose)[0].reading - 1e3) / 1e6).to_int_clamped()) else return
   limits = Limits { ..loose, scenery: [Piece { ..mast, clearance }] }
   plan = least_stretch(move, limits, Drive.all) else panic("no plan")
-  expect printed_gap(plan, mast.from) >= F64(clearance) / 1000.0 - 1e-7
+  expect stage_of(plan).gap_to_post(F64(x) / 10.0, F64(y) / 10.0) >= F64(clearance) / 1000.0 - 1e-7
   expect plan.planned.revolve.length() + plan.planned.wagon.length()
     <= known.revolve.length() + known.wagon.length()
 }
@@ -277,14 +168,14 @@ test "in the printed timeline, a following wagon's cue starts at the entered ang
   stretches: Stretches,
 ) {
   move = Move { ..move_of(revolve_sketch, wagon_sketch), wagon_follows: true }
-  (entered, _) = read_timeline(Plan(move, Stretches {}, generous))
+  entered = stage_of(Plan(move, Stretches {}, generous))
   called_at = F64(wagon_sketch.start * 100) / 1000.0
-  (revolve, wagon) = read_timeline(Plan(move, stretches, generous))
-  start = wagon.ramps[0].start
+  planned = stage_of(Plan(move, stretches, generous))
+  start = planned.wagon.start()
   expect start >= called_at
 
   // A step begins within 0.0005 deg of its mark, and runs at most 80 deg, at speeds within 0.005%.
-  expect revolve.position(start).is_near(entered.position(called_at), 0.0045)
+  expect planned.revolve.position(start).is_near(entered.revolve.position(called_at), 0.0045)
 }
 
 // So few speeds make many waits, some of them in a row, and many turns without one.
@@ -302,6 +193,25 @@ fn printed_angle(degrees: F64) -> Text {
   ((degrees * 1e11).round() / 1e11).to_fixed(3).replace("-0.000", "0.000")
 }
 
+// Returns the lines that the proposal owes a following wagon, going by the two timelines.
+fn set_off_lines(entered: Stage, planned: Stage, revolve_stretch: Int) -> List<Text> {
+  var lines = List<Text>()
+  revolve = entered.revolve
+  for index in entered.wagon.set_offs() {
+    // At the exact speeds, the revolve does what was entered, by a slower clock.
+    (time, start) = (planned.wagon.ramps[index].start, revolve.start())
+    angle = printed_angle(revolve.position(start + (time - start) * 100.0 / F64(revolve_stretch)))
+    entered_angle = printed_angle(revolve.position(entered.wagon.ramps[index].start))
+    if angle == entered_angle { continue }
+    lines.push(
+      "  After a wait, the wagon sets off at {(time * 1e5).round() / 100.0} ms "
+        + "with the revolve at {angle} deg, not {entered_angle} deg."
+    )
+  }
+
+  lines
+}
+
 test "the proposal ends with every set-off after a wait that's at another angle, and no other" (
   revolve_sketch: Sketch,
   seed: u64,
@@ -312,24 +222,11 @@ test "the proposal ends with every set-off after a wait that's at another angle,
   move = Move { ..move_of(revolve_sketch, revolve_sketch), wagon: shuttle(seed), wagon_follows }
   stretches = Stretches { revolve: revolve_stretch, wagon: other_stretch else revolve_stretch }
   plan = Plan(move, stretches, generous)
-  (revolve, entered) = read_timeline(Plan(move, Stretches {}, generous))
-  (_, planned) = read_timeline(plan)
-
-  var expected = List<Text>()
-  for index in 1..entered.ramps.size {
-    (before, step) = (entered.ramps[index - 1], entered.ramps[index])
-    was_still = entered.rates(before.start, during: before.start) == (0.0, 0.0)
-    if not (wagon_follows and was_still and step.speed != 0.0) { continue }
-
-    // At the exact speeds, the revolve does what was entered, by a slower clock.
-    (time, start) = (planned.ramps[index].start, revolve.ramps[0].start)
-    angle = printed_angle(revolve.position(start + (time - start) * 100.0 / F64(revolve_stretch)))
-    entered_angle = printed_angle(revolve.position(step.start))
-    if angle == entered_angle { continue }
-    expected.push(
-      "  After a wait, the wagon sets off at {(time * 1e5).round() / 100.0} ms "
-        + "with the revolve at {angle} deg, not {entered_angle} deg."
-    )
+  entered = stage_of(Plan(move, Stretches {}, generous))
+  expected: List<Text> = if wagon_follows {
+    set_off_lines(entered, stage_of(plan), revolve_stretch)
+  } else {
+    []
   }
 
   report = of_plan(plan)

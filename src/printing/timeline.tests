@@ -2,6 +2,7 @@ import limits/plan { Stretches }
 import limits/sample_limits { generous }
 import motion/move { Move }
 import motion/samples { Sketch, cue_of, deck, move_of }
+import ./stage { read_run }
 
 test "the two cues' steps are merged by time" {
   move = Move {
@@ -24,8 +25,6 @@ test "the two cues' steps are merged by time" {
     """
 }
 
-fn number(word: Str) -> F64 { word.to_float() else panic("{word} isn't a number") }
-
 // However far a drive runs, it's never out by more than half of the last printed decimal.
 fn allowed_drift(distance: F64) -> F64 { min(distance / 20_000.0, 0.0005) }
 
@@ -37,30 +36,21 @@ test "an operator who keys in the printed times and speeds ends where the entere
 ) {
   move = move_of(revolve, wagon)
   entered = move.cue(drive)
-  var clock = F64(entered.entered_start_ms), position = F64(entered.origin) / 1000.0
-  var speed = 0.0, distance = 0.0, has_stopped = false
-  for line in timeline(Plan(move, stretches, generous)).lines() {
-    words = line.words().list()
-    if words[1] != drive.name { continue }
-    expect not has_stopped and number(words[0]).is_near(clock, 0.001)
-    has_stopped = words[2] == "stopped"
-    if has_stopped { continue }
-
-    (target, ms) = if words[2] == "wait" {
-      (0.0, number(words[3]))
-    } else {
-      (number(words[4]), number(words[6]))
-    }
+  run = read_run(timeline(Plan(move, stretches, generous)), drive.name)
+  var clock = F64(entered.entered_start_ms) / 1000.0, position = F64(entered.origin) / 1000.0
+  var speed = 0.0, distance = 0.0
+  for ramp in run.ramps {
+    expect ramp.start.is_near(clock, 1e-6)
 
     // The printed positions are the exact cue's, to the nearest thousandth.
-    expect number(words[words.size - 3]).is_near(position, allowed_drift(distance) + 0.000501)
-    position += (speed + target) / 2.0 * ms / 1000.0
-    distance += (speed.abs() + target.abs()) / 2.0 * ms / 1000.0
-    expect number(words[words.size - 2]).is_near(position, allowed_drift(distance) + 0.000501)
-    clock += ms
-    speed = target
+    expect ramp.from.is_near(position, allowed_drift(distance) + 0.000501)
+    position += (speed + ramp.speed) / 2.0 * ramp.seconds
+    distance += (speed.abs() + ramp.speed.abs()) / 2.0 * ramp.seconds
+    expect ramp.to.is_near(position, allowed_drift(distance) + 0.000501)
+    clock += ramp.seconds
+    speed = ramp.speed
   }
 
-  expect has_stopped and speed == 0.0
+  expect run.stop.is_near(clock, 1e-6) and speed == 0.0
   expect (position - units(entered.end_position())).abs() <= allowed_drift(distance) + 1e-9
 }
