@@ -1,17 +1,14 @@
 #!/bin/sh
 # Has the built program, $PROGRAM, plan the long cues and try every pair, with a wagon that follows.
-# $PROGRAM has to be a whole path.
 set -eu
 
-tests=$(cd "$(dirname "$0")/../test" && pwd)
-scratch=$(mktemp -d)
-trap 'rm -r "$scratch"' EXIT
-cd "$scratch"
+tests=$(dirname "$0")/../test
+. "$tests/helpers.sh"
+. "$tests/sheets.sh"
 
-"$tests/largest.sh" 'wagon follows revolve'
+{ echo 'wagon follows revolve'; long_cues; } | expect_exit 0 -
+expect_line '^As planned: within the limits'
+expect_lines 2004 ' ms to \| ramp to \| hold at '  # 2 stretches and 2,002 steps
 
-# That script wrote this sheet, which has the largest numbers.
-code=0
-"$PROGRAM" following > out || code=$?
-test "$code" = 1
-grep -q '^No plan' out
+largest_numbers_following | expect_exit 1 -
+expect_line '^No plan'

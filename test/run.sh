@@ -3,5 +3,7 @@
 set -eu
 
 here=$(dirname "$0")
-"$PROGRAM" "$here/../examples/crossing.cues" > out
-diff "$here/reports/crossing.out" out
+. "$here/helpers.sh"
+
+expect_exit 0 "$here/../examples/crossing.cues"
+expect_report "$here/reports/crossing.out"

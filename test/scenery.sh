@@ -2,6 +2,10 @@
 # Runs the built program, $PROGRAM, among 20 pieces of scenery, where it has to answer in seconds.
 set -eu
 
+here=$(dirname "$0")
+. "$here/helpers.sh"
+seconds_allowed=60
+
 # Prints 20 posts in a spiral, from the given distance inwards by the given step.
 posts() {
   awk -v far="$1" -v step="$2" 'BEGIN {
@@ -14,14 +18,12 @@ posts() {
 
 # Plans the sheet on standard input, and expects this exit code, this many gaps and this line.
 expect() {
-  code=0
-  timeout 60 "$PROGRAM" - > out || code=$?
-  test "$code" = "$1"
-  test "$(grep -c '^  Gap to ' out)" = "$2"
-  grep -q "$3" out
+  expect_exit "$1" -
+  expect_lines "$2" '^  Gap to '
+  expect_line "$3"
 }
 
-example=$(dirname "$0")/../examples/scenery.cues
+example=$here/../examples/scenery.cues
 { cat "$example"; posts 7 0.1; } | expect 0 44 'revolve cue to 129%'
 
 # This post is in the way wherever the wagon is as it passes, so all 160,801 pairs are tried.
@@ -57,5 +59,6 @@ END
 { largest; posts 110 1; echo 'limit stretch 153%'; } | expect 1 20 '^No plan'
 
 # Only twelve figures will do for this portal, and finding that out takes a fraction of a second.
-timeout 10 "$PROGRAM" "$(dirname "$0")/sheets/portal_after_99_turns.cues" > out
-diff "$(dirname "$0")/reports/portal_after_99_turns.out" out
+seconds_allowed=10
+expect_exit 0 "$here/portal_after_99_turns.cues"
+expect_report "$here/reports/portal_after_99_turns.out"
