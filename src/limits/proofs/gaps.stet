@@ -79,16 +79,11 @@ proof fn clear_reading_is_far(metres: Metres, clearance: Limit) {
   claim if (metres * 1e9).round() >= F64(clearance * 1_000_000) {
     F64(clearance) / 1000.0 - 1e-6 <= metres
   }
-
-  prove metres <= 2e6 or F64(clearance) / 1000.0 - 1e-6 <= metres
 }
 
 proof fn subtracting_keeps_order(a: F64, b: F64, less: F64, more: F64) {
   require -1.0 <= a <= 1e6 and 0.0 <= less <= more <= 1.0
   claim if a <= b { a - more <= b - less }
-
-  prove if a <= b <= 2e6 { a - more <= b - less }
-  prove if b > 2e6 { a - more <= b - less }
 }
 
 // What `nearest` claims is enough to say whether a piece is too close.
