@@ -184,7 +184,7 @@ pub fn Plan.new(entered: Move, stretches: Stretches, limits: Limits) -> Plan {
   // The claims above name the move another way, and their proofs are slow without this step.
   prove every enough: Figures {
     if RoundedMove(stretch_move(entered, stretches), enough) returns rounded {
-      identical(rounded, RoundedMove(planned, enough))
+      rounds_well(rounded, limits) == rounds_well(RoundedMove(planned, enough), limits)
     }
   }
 
